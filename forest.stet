@@ -40,6 +40,11 @@ internal fn Forest.grow(wiring: Wiring, is_included: [Bool], roots: [Int]) -> Fo
 // Whether the forest is a single tree.
 pub fn Forest.is_tree(self) -> Bool { @roots.size == 1 }
 
+// Whether the edge with this number is used.
+pub fn Forest.has_edge(self, edge: Int) -> Bool {
+  @edges.get(@edges.partition_point(used => used < edge)) == edge
+}
+
 // Returns the numbers of the edges that lead from one node to another, in the order that they're
 // crossed, or none if the two are in different trees.
 pub fn Forest.path(self, from: Size, to: Size) -> List<Size>? {

@@ -8,6 +8,7 @@ fn grown(node_count: Size, ends: [(Int, Int)], roots: [Int] = []) -> Forest {
 test "an edge that would close a loop is left out" {
   forest = grown(3, [(1, 2), (0, 1), (0, 0), (2, 0), (1, 0)])
   expect forest.edges == [1, 3] and forest.is_tree()
+  expect [-1, 0, 1, 2, 3, 4, 5].filter(edge => forest.has_edge(edge)) == [1, 3]
   expect forest.places[2] == Place { root: 0, depth: 1, link: Link { parent: 0, edge: 3 } }
 }
 

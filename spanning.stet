@@ -3,10 +3,13 @@
 pub module
 
 import ./forest
+import ./graphs
 import ./wiring
 
 pub type Edge = wiring.Edge
 pub type Rule = wiring.Rule
+pub type Graph = graphs.Graph
+pub type Problem = graphs.Problem
 
 pub type Forest = forest.Forest
 pub type Place = forest.Place

@@ -1,0 +1,61 @@
+import spanning { Edge, Graph, Problem }
+import ./model { Small }
+
+fn required(a: Int, b: Int) -> Edge { Edge { a, b, rule: :required } }
+
+test "an edge has to join two of the graph's nodes" {
+  node = each(-1, 2, Int.min_value(), Int.max_value())
+  expect Graph.new(2, [Edge { a: 0, b: 1 }, Edge { a: node, b: 1 }]) fails :unknown_node(1)
+  expect Graph.new(2, [Edge { a: 0, b: node, rule: :banned }]) fails :unknown_node(0)
+}
+
+test "a weight has to be at least 1" {
+  weight = each(0, -1, Int.min_value())
+  expect Graph.new(2, [Edge { a: 0, b: 1, weight }]) fails :weight_too_low(0)
+}
+
+test "a graph with too many nodes is refused" {
+  expect Graph.new((1 << 30) + 1, []) fails :too_large
+}
+
+test "a refusal lists the required edges that form the loop" {
+  edges = [required(0, 1), required(1, 2), required(2, 3), Edge { a: 0, b: 2 }, required(3, 1)]
+  expect Graph.new(4, edges) fails :required_loop([1, 4, 2])
+  expect Graph.new(2, [required(0, 1), required(1, 0)]) fails :required_loop([0, 1])
+  expect Graph.new(1, [required(0, 0)]) fails :required_loop([0])
+}
+
+test "a graph is refused exactly when its required edges form a loop" (small: Small, all: Bool) {
+  edges = if all { small.edges().map(edge => required(edge.a, edge.b)) } else { small.edges() }
+  graph = Graph.new(small.node_count(), edges) catch :required_loop(numbers) {
+    named = numbers.map(number => edges[number])
+    expect Set.of(numbers).size == numbers.size and named.all(edge => edge.rule == :required)
+    expect model.has_loop(small.node_count(), named)
+    expect not model.has_loop(small.node_count(), named[1..])
+    return
+  }
+
+  expect not model.has_required_loop(small.node_count(), edges)
+  expect graph.roots() == Set.of(model.piece_labels(small.node_count(), edges)).keys()
+  expect graph.node_count() == small.node_count() and graph.edges() == edges
+}
+
+test "each piece can be given one root" {
+  edges = [Edge { a: 0, b: 1 }, Edge { a: 1, b: 2, rule: :banned }, Edge { a: 2, b: 3 }]
+  expect Graph.new(4, edges).roots() == [0, 2]
+  expect Graph.new(4, edges, roots: [3, 1, 3]).roots() == [1, 3]
+  expect Graph.new(4, edges, roots: [3, 0, 2]) fails :roots_connected(3, 2)
+  expect Graph.new(4, edges, roots: [4]) fails :unknown_root(4)
+  expect Graph.new(4, edges, roots: [-1]) fails :unknown_root(-1)
+}
+
+fn message(problem: Problem) -> Text { "{problem}" }
+
+test message {
+  :too_large             => "a graph can have at most 2^30 nodes and 2^30 edges"
+  :unknown_node(3)       => "edge 3 names a node that isn't in the graph"
+  :weight_too_low(3)     => "edge 3 has a weight below 1"
+  :required_loop([1, 4]) => "the required edges [1, 4] form a loop"
+  :unknown_root(-1)      => "root -1 isn't a node of the graph"
+  :roots_connected(3, 2) => "roots 3 and 2 are in the same piece"
+}
