@@ -1,13 +1,17 @@
 // A graph whose edges, rules and roots have been checked.
 
 import ./forest { Forest }
+import ./merged { Merged }
 import ./wiring { Edge, Wiring }
 
-// Why a graph was refused. An edge is named by its number.
+// Why a graph was refused. `unknown_node` and `weight_too_low` hold an edge's number.
+// `weights_too_high` holds a node, and counts those that required edges join to it as the same
+// node.
 pub type Problem =
   | too_large
   | unknown_node(Size)
   | weight_too_low(Size)
+  | weights_too_high(Size)
   | required_loop(List<Size>)
   | unknown_root(Int)
   | roots_connected(Size, Size)
@@ -18,6 +22,7 @@ pub Problem is Shown {
       :too_large => "a graph can have at most 2^30 nodes and 2^30 edges"
       :unknown_node(edge) => "edge {edge} names a node that isn't in the graph"
       :weight_too_low(edge) => "edge {edge} has a weight below 1"
+      :weights_too_high(node) => "the weights around node {node} add up to 2^63 or more"
       :required_loop(edges) => "the required edges {edges} form a loop"
       :unknown_root(root) => "root {root} isn't a node of the graph"
       :roots_connected(first, second) => "roots {first} and {second} are in the same piece"
@@ -30,6 +35,7 @@ pub type Graph {
   internal readonly wiring: Frozen<Wiring>,
   // A tree for each connected piece. Every sampled forest has the same roots as this one.
   internal readonly pieces: Frozen<Forest>,
+  internal readonly merged: Frozen<Merged>,
 }
 
 // Checks a graph whose nodes are numbered from 0. A piece's root is the one of `roots` that it
@@ -41,9 +47,10 @@ pub fn Graph.new(node_count: Size, edges: [Edge], roots: [Int] = []) -> Graph fa
   }
 
   wiring = Wiring.of(node_count, edges) else fail :too_large
-  _ = join_required(wiring)
+  required = join_required(wiring)
   pieces = find_pieces(wiring, roots)
-  Graph { wiring: Frozen.of(wiring), pieces: Frozen.of(pieces) }
+  merged = Merged.of(wiring, required, pieces) catch e { fail :weights_too_high(e.node) }
+  Graph { wiring: Frozen.of(wiring), pieces: Frozen.of(pieces), merged: Frozen.of(merged) }
 }
 
 pub fn Graph.node_count(self) -> Size { @wiring.node_count }

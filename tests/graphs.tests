@@ -14,6 +14,14 @@ test "a weight has to be at least 1" {
   expect Graph.new(2, [Edge { a: 0, b: 1, weight }]) fails :weight_too_low(0)
 }
 
+test "the weights around a node have to fit in an Int" {
+  heavy = Edge { a: 0, b: 1, weight: Int.max_value() }
+  expect Graph.new(4, [heavy, Edge { ..heavy, a: 2, b: 3 }]) succeeds
+  expect Graph.new(3, [heavy, Edge { a: 1, b: 2 }]) fails :weights_too_high(1)
+  expect Graph.new(4, [heavy, required(1, 2), Edge { a: 2, b: 3 }]) fails :weights_too_high(1)
+  expect Graph.new(3, [heavy, required(1, 2), Edge { a: 0, b: 1, rule: :banned }]) succeeds
+}
+
 test "a graph with too many nodes is refused" {
   expect Graph.new((1 << 30) + 1, []) fails :too_large
 }
@@ -55,6 +63,7 @@ test message {
   :too_large             => "a graph can have at most 2^30 nodes and 2^30 edges"
   :unknown_node(3)       => "edge 3 names a node that isn't in the graph"
   :weight_too_low(3)     => "edge 3 has a weight below 1"
+  :weights_too_high(3)   => "the weights around node 3 add up to 2^63 or more"
   :required_loop([1, 4]) => "the required edges [1, 4] form a loop"
   :unknown_root(-1)      => "root -1 isn't a node of the graph"
   :roots_connected(3, 2) => "roots 3 and 2 are in the same piece"
