@@ -1,6 +1,6 @@
 // Small generated graphs, and slow answers about them that follow the spec's words.
 
-import spanning { Edge, Rule }
+import spanning { Edge, Graph }
 
 pub type SmallNode = Int where 0 <= it < 6
 pub type SmallWeight = Int where 1 <= it <= 3
@@ -54,4 +54,33 @@ pub fn has_loop(node_count: Size, edges: [Edge]) -> Bool {
 
 pub fn has_required_loop(node_count: Size, edges: [Edge]) -> Bool {
   has_loop(node_count, edges.filter(edge => edge.rule == :required))
+}
+
+// Returns none if the graph has to be refused.
+pub fn Small.graph(self) -> Graph? {
+  if has_required_loop(@node_count(), @edges()) { return none }
+  Graph.new(@node_count(), @edges()) catch e { panic("a sound graph was refused: {e}") }
+}
+
+// Whether the edges with these numbers are a result that the spec allows.
+pub fn is_allowed(node_count: Size, edges: [Edge], numbers: [Int]) -> Bool {
+  for number, edge in edges {
+    if edge.rule == if numbers.has(number) { :banned } else { :required } { return false }
+  }
+
+  used = numbers.map(number => edges[number])
+  pieces = piece_labels(node_count, edges)
+  not has_loop(node_count, used) and pieces.all(piece => {
+    used.count(edge => pieces[edge.a] == piece) == pieces.count(label => label == piece) - 1
+  })
+}
+
+pub fn grid(width: Size, height: Size) -> List<Edge> {
+  var edges = List<Edge>()
+  for node in 0..width * height {
+    if node % width > 0 { edges.push(Edge { a: node - 1, b: node }) }
+    if node >= width { edges.push(Edge { a: node - width, b: node }) }
+  }
+
+  edges
 }

@@ -1,0 +1,126 @@
+import random
+import spanning { BadNumber, Edge, Forest, Graph, Sampler }
+import ./model { Small }
+
+fn seeded(graph: Graph, seed: Int) -> Forest {
+  var rng = random.new(seed)
+  spanning.sample(graph, limit => rng.below(limit))
+}
+
+test "each piece gets a tree with every required edge and no banned one" (small: Small, seed: Int) {
+  graph = small.graph() else return
+  forest = seeded(graph, seed)
+  expect model.is_allowed(small.node_count(), small.edges(), forest.edges)
+  expect forest.edges.is_sorted()
+}
+
+test "each link is an edge of the forest that leads toward the root" (small: Small, seed: Int) {
+  graph = small.graph() else return
+  forest = seeded(graph, seed)
+  expect forest.roots == graph.roots()
+  expect forest.places.map(place => place.root)
+    == model.piece_labels(small.node_count(), small.edges())
+  expect forest.places.filter_map(place => place.link?.edge).sorted() == forest.edges
+  for node, place in forest.places {
+    expect (place.link is none) == (place.root == node)
+      and (place.depth == 0) == (place.root == node)
+    link = place.link else continue
+    edge = small.edges()[link.edge]
+    expect [edge.a, edge.b].sorted() == [node, link.parent].sorted()
+    expect place.depth == forest.places[link.parent].depth + 1
+  }
+}
+
+test "the choice of root doesn't change the edges" (small: Small, seed: Int) {
+  graph = small.graph() else return
+  rerooted = seeded(Graph.new(small.node_count(), small.edges(), roots: [small.last_node]), seed)
+  expect rerooted.edges == seeded(graph, seed).edges and rerooted.roots.has(small.last_node)
+}
+
+test "a graph that leaves nothing to chance needs no random numbers" {
+  edges = [Edge { a: 0, b: 1, rule: :required }, Edge { a: 1, b: 2, rule: :banned }]
+  forest = spanning.sample(Graph.new(3, edges), _ => panic("asked for a number"))
+  expect forest.edges == [0] and forest.roots == [0, 2]
+
+  empty = spanning.sample(Graph.new(0, []), _ => panic("asked for a number"))
+  expect empty.edges == [] and empty.roots == [] and not empty.is_tree()
+}
+
+test "a walk's loop is erased" {
+  // Node 0 is the anchor. The walk goes 1, 2, 3, 1, 3, 0, and the next one from 2 to 1.
+  ends = [(1, 2), (2, 3), (3, 1), (3, 0), (0, 4)]
+  graph = Graph.new(5, ends.map(((a, b)) => Edge { a, b, weight: if b == 4 { 3 } else { 1 } }))
+  var numbers: List<Int> = [0, 1, 1, 1, 2, 0, 2].reversed()
+  forest = spanning.sample(graph, _ => numbers.pop() else panic("too few numbers"))
+  expect forest.edges == [0, 2, 3, 4] and numbers.is_empty()
+}
+
+test "the heaviest weights can be sampled" {
+  half = 1 << 62
+  graph = Graph.new(2, [Edge { a: 0, b: 1, weight: half }, Edge { a: 1, b: 0, weight: half - 1 }])
+  expect spanning.sample(graph, _ => half - 1).edges == [0]
+  expect spanning.sample(graph, _ => half).edges == [1]
+  expect spanning.sample(graph, limit => limit - 1).edges == [1]
+}
+
+test "pausing never changes the result" (small: Small, seed: Int, budgets: List<u8>) {
+  graph = small.graph() else return
+  var whole_rng = random.new(seed), rng = random.new(seed), sampler = Sampler.new(graph)
+  whole = spanning.sample(graph, limit => whole_rng.below(limit))
+
+  for drawn in budgets {
+    budget = Int(drawn) % 5
+    var calls = 0
+    result = sampler.run(budget, limit => {
+      calls += 1
+      rng.below(limit)
+    })
+
+    expect calls <= budget and (result is not none) == sampler.is_done()
+  }
+
+  expect sampler.run(1_000_000, limit => rng.below(limit)) == whole
+  expect rng.next() == whole_rng.next()
+}
+
+test "a maze made one step at a time is the same maze, and so is a paused copy's" {
+  graph = Graph.new(400, model.grid(20, 20))
+  var rng = random.new(7), sampler = Sampler.new(graph)
+  expect sampler.run(500, limit => rng.below(limit)) is none
+
+  var other = copy sampler, other_rng = copy rng
+  while sampler.run(1, limit => rng.below(limit)) is none {}
+  whole = seeded(graph, 7)
+  expect whole.edges.size == 399
+  expect sampler.run(0, _ => panic("asked for a number")) == whole
+  expect other.run(1_000_000, limit => other_rng.below(limit)) == whole
+}
+
+test "the budget ends a walk that would never arrive" {
+  ends = [(0, 1), (2, 3), (1, 2), (1, 4)]
+  var sampler = Sampler.new(Graph.new(5, ends.map(((a, b)) => Edge { a, b })))
+  expect sampler.run(1000, _ => 0) is none
+}
+
+data OutOfNumbers {}
+
+test "a sampler resumes after a bad number, or after its numbers run out" (seed: Int) {
+  graph = Graph.new(9, model.grid(3, 3))
+  var rng = random.new(seed), sampler = Sampler.new(graph)
+  expect sampler.run(9, _ => -1) fails BadNumber { number: -1, limit: 2 }
+  expect sampler.run(9, limit => limit) fails BadNumber { number: 2, limit: 2 }
+  while not sampler.is_done() {
+    var left = 2
+    _ = sampler.run(1000, limit => {
+      if left == 0 { fail OutOfNumbers {} }
+      left -= 1
+      rng.below(limit)
+    }) catch OutOfNumbers(_) {
+      continue
+    }
+  }
+
+  expect sampler.run(0, _ => 0) == seeded(graph, seed)
+}
+
+expect "{BadNumber { number: 4, limit: 4 }}" == "the random number 4 isn't in 0..4"
