@@ -84,3 +84,40 @@ pub fn grid(width: Size, height: Size) -> List<Edge> {
 
   edges
 }
+
+// Every allowed forest, found by trying each set of edges, with the product of its weights.
+pub fn all_forests(node_count: Size, edges: [Edge]) -> Map<List<Int>, Int> {
+  size = node_count - Set.of(piece_labels(node_count, edges)).size
+  var forests = Map<List<Int>, Int>()
+  for bits in 0..1 << edges.size {
+    if u64(bits).count_ones() != size { continue }
+    numbers =
+      List.filled_by(edges.size, number => number).filter(number => (bits >> number) % 2 == 1)
+    if is_allowed(node_count, edges, numbers) {
+      var product = 1
+      for number in numbers { product *= edges[number].weight }
+      forests[numbers] = product
+    }
+  }
+
+  forests
+}
+
+// Has uneven weights, parallel edges, a self-loop, a required and a banned edge, and three pieces.
+pub fn mixed_edges() -> List<Edge> {
+  [
+    Edge { a: 0, b: 1, weight: 2 },
+    Edge { a: 1, b: 2, weight: 5, rule: :required },
+    Edge { a: 2, b: 3, weight: 3 },
+    Edge { a: 3, b: 0 },
+    Edge { a: 0, b: 3, weight: 2 },
+    Edge { a: 3, b: 4 },
+    Edge { a: 4, b: 1, weight: 2 },
+    Edge { a: 4, b: 4, weight: 7 },
+    Edge { a: 4, b: 5, rule: :banned },
+    Edge { a: 5, b: 6 },
+    Edge { a: 6, b: 5, weight: 3 },
+  ]
+}
+
+pub const mixed_node_count = 8

@@ -124,3 +124,19 @@ test "a sampler resumes after a bad number, or after its numbers run out" (seed:
 }
 
 expect "{BadNumber { number: 4, limit: 4 }}" == "the random number 4 isn't in 0..4"
+
+test "seeded samples come up about as often as their weights say" {
+  graph = Graph.new(model.mixed_node_count, model.mixed_edges())
+  products = model.all_forests(model.mixed_node_count, model.mixed_edges())
+  samples = 20_000
+  var rng = random.new(1), counts = Map<List<Int>, Int>()
+  for _ in 0..samples {
+    counts.increment(spanning.sample(graph, limit => rng.below(limit)).edges)
+  }
+
+  expect counts.size == products.size
+  for edges, product in products {
+    mean = F64(samples * product) / F64(products.values().sum())
+    expect (F64(counts.get(edges) else 0) - mean).abs() < 4.0 * mean.sqrt()
+  }
+}

@@ -1,0 +1,84 @@
+// These tests follow every number that could be supplied at every step, so they find each forest's
+// exact chance, with no statistics.
+
+import big { Nat }
+import ./tests/model { Small }
+
+// The mass is proportional to the chance of being in this state, among those of the same step.
+data Branch { sampler: Sampler, mass: Nat }
+
+// Runs that agree on this have the same future, so they're followed as one.
+data State { at: Size, path: List<Move>, chosen: List<u32> }
+
+data Asked { limit: Int }
+
+fn nat(n: Int) -> Nat { Nat.from_u64(u64(n)) }
+
+fn ways_forward(sampler: Sampler) -> Int {
+  var probe = copy sampler
+  _ = probe.run(1, limit => fail Asked { limit }) catch Asked(asked) { return asked.limit }
+  1
+}
+
+fn after_one_step(branches: [Branch]) -> List<Branch> {
+  ways = branches.map(branch => ways_forward(branch.sampler))
+  var common = 1
+  for count in ways { common = common / common.gcd(count) * count }
+
+  var next = Map<State, Branch>()
+  for index, branch in branches {
+    share = branch.mass.mul(nat(common / ways[index]))
+    for number in 0..ways[index] {
+      var sampler = copy branch.sampler
+      _ = sampler.run(1, _ => number)
+      state = State { at: sampler.at, path: sampler.path, chosen: sampler.chosen.sorted() }
+      edit joined = next.get_or_insert(state, Branch { sampler, mass: Nat.zero() })
+      joined.mass = joined.mass.add(share)
+    }
+  }
+
+  next.values()
+}
+
+// Checks the runs that end at each step separately, which also shows that a budget favors no
+// forest.
+fn expect_proportional(graph: Graph, extra_steps: Size) {
+  products = model.all_forests(graph.node_count(), graph.edges())
+  total_product = nat(products.values().sum())
+  var branches: List<Branch> = [Branch { sampler: Sampler.new(graph), mass: nat(1) }], endings = 0
+  for _ in 0..3 * graph.node_count() + extra_steps {
+    branches = after_one_step(branches)
+    var masses = Map<List<Int>, Nat>(), total_mass = Nat.zero()
+    for edit branch in branches {
+      forest = branch.sampler.run(0, _ => 0) else continue
+      edit mass = masses.get_or_insert(forest.edges, Nat.zero())
+      mass = mass.add(branch.mass)
+      total_mass = total_mass.add(branch.mass)
+    }
+
+    branches.retain(branch => not branch.sampler.is_done())
+    if masses.is_empty() { continue }
+    endings += 1
+    expect masses.size == products.size
+    for edges, product in products {
+      expect masses.get(edges)?.mul(total_product) == total_mass.mul(nat(product))
+    }
+  }
+
+  expect endings > 0
+}
+
+test "a forest's chance is exactly proportional to its weights, in a mixed graph" {
+  expect_proportional(Graph.new(model.mixed_node_count, model.mixed_edges()), 10)
+}
+
+test "the 15 mazes of a 2 by 3 grid are exactly as likely as each other" {
+  edges = model.grid(2, 3)
+  expect model.all_forests(6, edges).size == 15
+  expect_proportional(Graph.new(6, edges), 10)
+}
+
+test "a forest's chance is exactly proportional to its weights" (small: Small) {
+  set_time_limit(120s)
+  expect_proportional(small.graph() else return, 4)
+}
