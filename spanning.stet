@@ -2,6 +2,7 @@
 
 pub module
 
+import ./chances
 import ./forest
 import ./graphs
 import ./sampler
@@ -19,6 +20,9 @@ pub type Forest = forest.Forest
 pub type Place = forest.Place
 pub type Link = forest.Link
 
+pub type Chance = chances.Chance
+pub type PieceTooLarge = chances.PieceTooLarge
+
 // Samples a forest in one go. `below(limit)` has to return a number from 0 to `limit - 1`, each
 // equally likely, as `limit => rng.below(limit)` does. No number of steps is always enough, so use
 // a Sampler if the call has to end in time.
@@ -27,4 +31,12 @@ pub fn sample<E>(graph: Graph, below: fn(Int) -> Int fails E) -> Forest fails E 
   loop {
     if walker.run(1 << 56, below) is some(finished) { return finished }
   }
+}
+
+// Returns the exact chance that a sampled forest uses each edge, in the order of the graph's edges.
+//
+// The time grows faster than the cube of a piece's size, so it fails if a piece has more than
+// `max_nodes` nodes. Nodes that required edges join count as one.
+pub fn edge_chances(graph: Graph, max_nodes: Size = 200) -> List<Chance> fails PieceTooLarge {
+  chances.of_edges(graph, max_nodes)
 }
