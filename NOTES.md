@@ -4,7 +4,7 @@
 - **May a weight be 0, or a fraction?** Here it's a whole number of at least 1. That keeps every chance exact. A weight of 0 is refused, since if that edge were the only way across, every tree would have a chance of 0. To leave an edge out, ban it.
 - **What if banned edges cut the graph apart?** That isn't an error. The connected pieces are those that remain without the banned edges, and each gets a tree.
 - **Can a piece have several roots?** No, since the spec gives each piece one fewer edge than it has nodes. The user may name one root for each piece.
-- **How small is a "small graph"?** By default, edge chances are worked out for pieces of up to 200 nodes. The caller can raise that.
+- **How small is a "small graph"?** By default, edge chances are worked out for pieces of up to 100 nodes. The caller can raise that.
 
 ## Rules that must always hold
 1. Each connected piece gets one tree: every node is joined, there's no loop, and it has one fewer edge than it has nodes.

@@ -65,10 +65,10 @@ test "each edge of a complete graph of 30 nodes has a chance of 2 in 30" {
 }
 
 test "max_nodes limits each piece, once its required edges have been merged" {
-  line = model.grid(201, 1)
-  expect spanning.edge_chances(Graph.new(201, line)) fails PieceTooLarge {
-    nodes: 201,
-    max_nodes: 200,
+  line = model.grid(101, 1)
+  expect spanning.edge_chances(Graph.new(101, line)) fails PieceTooLarge {
+    nodes: 101,
+    max_nodes: 100,
   }
 
   mixed = Graph.new(model.mixed_node_count, model.mixed_edges())
