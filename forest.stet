@@ -1,6 +1,8 @@
 // A rooted forest, and the breadth-first search that makes one from a set of edges.
 
-import ./wiring { Wiring }
+part proofs/search
+
+import ./wiring { Edge, Wiring }
 
 // The way from a node toward its root: the next node, and the number of the edge that leads there.
 pub data Link { parent: Size, edge: Size }
@@ -20,6 +22,14 @@ pub type Forest {
 // Joins all that the included edges can join, and leaves out any of them that would close a loop.
 // A tree's root is the first of `roots` that it holds, or else its lowest node.
 internal fn Forest.grow(wiring: Wiring, is_included: [Bool], roots: [Int]) -> Forest {
+  require is_included.size == wiring.edges.size
+
+  claim result.places.size == wiring.node_count and result.is_forest_of(wiring.edges)
+  claim every edge in result.edges { is_included[edge] }
+  claim every number, edge in wiring.edges {
+    if is_included[number] { result.connects(edge.a, edge.b) }
+  }
+
   var search = Search {
     places: List.filled_by(wiring.node_count, node => Place { root: node, depth: 0, link: none }),
     is_reached: List.filled(wiring.node_count, false),
@@ -27,8 +37,18 @@ internal fn Forest.grow(wiring: Wiring, is_included: [Bool], roots: [Int]) -> Fo
     queue: Deque(),
   }
 
-  for root in roots { search.add_tree(wiring, is_included, root) }
-  for root in 0..wiring.node_count { search.add_tree(wiring, is_included, root) }
+  for root in roots {
+    invariant search.is_sound(wiring, is_included) and search.is_closed(wiring, is_included)
+
+    search.add_tree(wiring, is_included, root)
+  }
+
+  for root in 0..wiring.node_count {
+    invariant search.is_sound(wiring, is_included) and search.is_closed(wiring, is_included)
+    invariant every node in 0..root { search.is_reached[node] }
+
+    search.add_tree(wiring, is_included, root)
+  }
 
   Forest {
     edges: positions_where(wiring.edges.size, edge => search.is_used[edge]),
@@ -71,33 +91,99 @@ type Search { places: List<Place>, is_reached: List<Bool>, is_used: List<Bool>, 
 
 // Adds the tree of all that can be reached from root, unless root is in a tree already.
 fn Search.add_tree(edit self, wiring: Wiring, is_included: [Bool], root: Size) {
+  proved require @is_sound(wiring, is_included) and @is_closed(wiring, is_included)
+
+  claim @is_sound(wiring, is_included) and @is_closed(wiring, is_included)
+  claim @is_reached[root] and @has_reached_all(old @is_reached)
+
   if @is_reached[root] { return }
   @is_reached[root] = true
   @queue.push_back(root)
   while @queue.pop_front() is some(parent) {
+    invariant @is_sound(wiring, is_included) and @is_growing(wiring, is_included, root, none)
+    invariant @is_reached[root] and @has_reached_all(old @is_reached)
+
     neighbors = wiring.network.successors(parent)
     for at, edge in wiring.network.out_edges(parent) {
-      child = neighbors[at]
-      if is_included[edge] and not @is_reached[child] {
-        @places[child] = Place {
-          root,
-          depth: @places[parent].depth + 1,
-          link: Link { parent, edge },
-        }
-
-        @is_reached[child] = true
-        @is_used[edge] = true
-        @queue.push_back(child)
+      invariant @is_sound(wiring, is_included) and @is_growing(wiring, is_included, root, parent)
+      invariant @is_reached[root] and @has_reached_all(old @is_reached)
+      invariant every done in 0..at {
+        if is_included[wiring.network.out_edges(parent)[done]] { @is_reached[neighbors[done]] }
       }
+
+      child = neighbors[at]
+      if is_included[edge] and not @is_reached[child] { @add_child(child, Link { parent, edge }) }
     }
   }
 }
 
+fn Search.add_child(edit self, child: Size, link: Link) {
+  above = @places[link.parent]
+  @places[child] = Place { root: above.root, depth: above.depth + 1, link }
+  @is_reached[child] = true
+  @is_used[link.edge] = true
+  @queue.push_back(child)
+}
+
 fn positions_where(count: Size, passes: fn(Size) -> Bool) -> List<Size> {
+  claim is_ascending(result) and every position in result { position < count and passes(position) }
+  claim every position in 0..count {
+    if passes(position) { result.has(position) }
+  }
+
   var positions = List<Size>()
   for position in 0..count {
     if passes(position) { positions.push(position) }
   }
 
   positions
+}
+
+// The claims are written in terms of these definitions, which are never compiled.
+
+// Each node's link is one of these edges and leads one level up its tree, and the forest's lists
+// hold just its links and its roots.
+pub spec fn Forest.is_forest_of(self, edges: [Edge]) -> Bool {
+  (every edge in edges { 0 <= edge.a < @places.size and 0 <= edge.b < @places.size })
+    and (every node in 0..@places.size { is_placed(edges, @places, node) })
+    and is_ascending(@edges)
+    and (every number in @edges { is_link(edges, @places, number) })
+    and (every place in @places {
+      if place.link is some(link) { @edges.has(link.edge) }
+    })
+    and is_ascending(@roots)
+    and (every root in @roots { root < @places.size and @places[root].link is none })
+    and (every node, place in @places {
+      if place.link is none { @roots.has(node) }
+    })
+}
+
+// Whether two nodes are in the same tree.
+pub spec fn Forest.connects(self, one: Int, other: Int) -> Bool {
+  0 <= one < @places.size and 0 <= other < @places.size and @places[one].root == @places[other].root
+}
+
+internal spec fn is_placed(edges: [Edge], places: [Place], node: Int) -> Bool {
+  place = places[node]
+  link = place.link else return place.root == node and place.depth == 0
+  link.parent < places.size
+    and link.edge < edges.size
+    and edges[link.edge].joins(node, link.parent)
+    and place.root == places[link.parent].root
+    and place.depth == places[link.parent].depth + 1
+}
+
+internal spec fn is_link(edges: [Edge], places: [Place], number: Int) -> Bool {
+  0 <= number < edges.size
+    and (links_by(places, edges[number].a, number) or links_by(places, edges[number].b, number))
+}
+
+internal spec fn links_by(places: [Place], node: Int, number: Int) -> Bool {
+  0 <= node < places.size and places[node].link is some(link) and link.edge == number
+}
+
+internal spec fn is_ascending(numbers: [Size]) -> Bool {
+  every later in 0..numbers.size {
+    every earlier in 0..later { numbers[earlier] < numbers[later] }
+  }
 }
