@@ -1,6 +1,6 @@
 // A rooted forest, and the breadth-first search that makes one from a set of edges.
 
-part proofs/search
+part proofs/laws, proofs/search
 
 import ./wiring { Edge, Wiring }
 
