@@ -62,6 +62,10 @@ pub fn Forest.is_tree(self) -> Bool { @roots.size == 1 }
 
 // Whether the edge with this number is used.
 pub fn Forest.has_edge(self, edge: Int) -> Bool {
+  claim if is_ascending(@edges) {
+    result == any used in @edges { used == edge }
+  }
+
   @edges.get(@edges.partition_point(used => used < edge)) == edge
 }
 

@@ -1,6 +1,6 @@
 // A graph whose edges, rules and roots have been checked.
 
-import ./forest { Forest }
+import ./forest { Forest, Loop, has_no_loop }
 import ./merged { Merged }
 import ./wiring { Edge, Wiring }
 
@@ -37,10 +37,17 @@ pub type Graph {
   internal readonly pieces: Frozen<Forest>,
   internal readonly merged: Frozen<Merged>,
 }
+  claim @merged.has_only_optional(@wiring.edges)
 
 // Checks a graph whose nodes are numbered from 0. A piece's root is the one of `roots` that it
 // holds, or else its lowest node. The choice of roots has no effect on which edges are picked.
 pub fn Graph.new(node_count: Size, edges: [Edge], roots: [Int] = []) -> Graph fails Problem {
+  claim if succeeds {
+    result.node_count() == node_count and result.edges() == edges
+  }
+
+  claim if succeeds { has_no_required_loop(edges) }
+
   for number, edge in edges {
     if not (0 <= edge.a < node_count and 0 <= edge.b < node_count) { fail :unknown_node(number) }
     if edge.weight < 1 { fail :weight_too_low(number) }
@@ -62,12 +69,22 @@ pub fn Graph.roots(self) -> [Size] { @pieces.roots }
 
 // Returns the forest that the required edges make by themselves.
 fn join_required(wiring: Wiring) -> Forest fails Problem {
+  claim if succeeds { has_no_required_loop(wiring.edges) }
+
   forest = Forest.grow(wiring, wiring.edges.map(edge => edge.rule == :required), [])
   for number, edge in wiring.edges {
     if edge.rule == :required and not forest.has_edge(number) {
       others = forest.path(edge.a, edge.b) else panic("an edge is only left out to avoid a loop")
       fail :required_loop(others + [number])
     }
+  }
+
+  prove every ring: Loop {
+    if ring.is_in(wiring.edges) {
+      any number in ring.edges { wiring.edges[number].rule != :required }
+    }
+  } by {
+    has_no_loop(forest, wiring.edges, ring)
   }
 
   forest
@@ -85,4 +102,29 @@ fn find_pieces(wiring: Wiring, roots: [Int]) -> Forest fails Problem {
   }
 
   pieces
+}
+
+// Every loop has an edge that isn't required.
+pub spec fn has_no_required_loop(edges: [Edge]) -> Bool {
+  every ring: Loop {
+    if ring.is_in(edges) {
+      any number in ring.edges { edges[number].rule != :required }
+    }
+  }
+}
+
+// The forest has every required edge and no banned one, and no other edge could join two of its
+// trees. proofs/laws.stet says what follows from being a forest.
+pub spec fn Graph.is_spanned_by(self, forest: Forest) -> Bool {
+  forest.places.size == @node_count()
+    and forest.is_forest_of(@edges())
+    and forest.roots == @roots()
+    and every number, edge in @edges() {
+      (if edge.rule == :required { forest.edges.has(number) })
+        and if edge.rule == :banned {
+          not forest.edges.has(number)
+        } else {
+          forest.connects(edge.a, edge.b)
+        }
+    }
 }

@@ -4,7 +4,7 @@
 
 import graph { Network }
 import ./forest { Forest }
-import ./wiring { Wiring }
+import ./wiring { Edge, Wiring }
 
 // One way out of a group. The running total is its weight plus those of the exits before it.
 internal data Exit { running_total: Int, target: u32, edge: u32 }
@@ -24,6 +24,8 @@ internal data TooHeavy { node: Size }
 
 // `required` is the forest of the required edges, and `pieces` that of all but the banned ones.
 internal fn Merged.of(wiring: Wiring, required: Forest, pieces: Forest) -> Merged fails TooHeavy {
+  claim if succeeds { result.has_only_optional(wiring.edges) }
+
   var group_of = List<Size>.filled(wiring.node_count, 0)
   for group, root in required.roots { group_of[root] = group }
   for node, place in required.places { group_of[node] = group_of[place.root] }
@@ -80,5 +82,15 @@ internal fn total_weight(exits: [Exit]) -> Int { exits.last()?.running_total els
 
 // Each exit is picked by as many of the numbers below the total weight as its own weight.
 internal fn pick(exits: [Exit], number: Int) -> Exit {
+  claim exits.has(result)
+
   exits[exits.partition_point(exit => exit.running_total <= number)]
+}
+
+internal spec fn Merged.has_only_optional(self, edges: [Edge]) -> Bool {
+  every exit in @exits { is_optional(edges, exit.edge) }
+}
+
+internal spec fn is_optional(edges: [Edge], number: Int) -> Bool {
+  0 <= number < edges.size and edges[number].rule == :optional
 }

@@ -6,11 +6,11 @@
 
 import ./forest { Forest }
 import ./graphs { Graph }
-import ./merged { pick, total_weight }
+import ./merged { is_optional, pick, total_weight }
 
 // One sample in progress. All of its state is here, so a copy goes on just as the original would.
 pub type Sampler {
-  graph: Graph,
+  pub readonly graph: Graph,
   // The group that the sampler is at, or the number of groups when it's done.
   at: Size,
   // The loop-free path from the start of this walk to `at`.
@@ -19,6 +19,8 @@ pub type Sampler {
   // The edges that have been attached.
   chosen: List<u32>,
 }
+  claim every move in @path { is_optional(@graph.wiring.edges, move.edge) }
+  claim every edge in @chosen { is_optional(@graph.wiring.edges, edge) }
 
 data Move { from: u32, edge: u32 }
 
@@ -34,6 +36,8 @@ pub BadNumber is Shown {
 }
 
 pub fn Sampler.new(graph: Graph) -> Sampler {
+  claim identical(result.graph, graph)
+
   var marks = List.filled(graph.merged.group_count(), Mark {})
   for anchor in graph.merged.anchors { marks[anchor].is_attached = true }
   Sampler { graph, at: 0, path: [], marks, chosen: [] }
@@ -47,6 +51,10 @@ pub fn Sampler.new(graph: Graph) -> Sampler {
 // can still be resumed.
 pub fn Sampler.run<E>(edit self, budget: Size, below: fn(Int) -> Int fails E) -> Forest?
     fails E | BadNumber {
+  claim identical(@graph, old @graph)
+  claim if succeeds { (result is not none) == @is_done() }
+  claim if succeeds and result is some(forest) { @graph.is_spanned_by(forest) }
+
   @advance(budget, below)
   if @is_done() { @forest() } else { none }
 }
@@ -90,11 +98,21 @@ fn Sampler.walk(edit self, number: Int) {
 }
 
 fn Sampler.forest(self) -> Forest {
+  claim @graph.is_spanned_by(result)
+
   var is_included = @graph.edges().map(edge => edge.rule == :required)
   for edge in @chosen { is_included[edge] = true }
   forest = Forest.grow(@graph.wiring, is_included, @graph.roots())
 
-  if forest.roots != @graph.roots() { panic("a piece wasn't joined") }
+  // That the walks join each piece without a loop isn't proved, so it's checked here.
   if forest.edges.size != is_included.count(it => it) { panic("the chosen edges form a loop") }
+  if forest.roots != @graph.roots() { panic("a root was lost") }
+  for number, edge in @graph.edges() {
+    if edge.rule == :required and not forest.has_edge(number) { panic("a required edge was lost") }
+    if edge.rule != :banned and forest.places[edge.a].root != forest.places[edge.b].root {
+      panic("a piece wasn't joined")
+    }
+  }
+
   forest
 }

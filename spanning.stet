@@ -27,8 +27,12 @@ pub type PieceTooLarge = chances.PieceTooLarge
 // equally likely, as `limit => rng.below(limit)` does. No number of steps is always enough, so use
 // a Sampler if the call has to end in time.
 pub fn sample<E>(graph: Graph, below: fn(Int) -> Int fails E) -> Forest fails E | BadNumber {
+  claim if succeeds { graph.is_spanned_by(result) }
+
   var walker = Sampler.new(graph)
   loop {
+    invariant identical(walker.graph, graph)
+
     if walker.run(1 << 56, below) is some(finished) { return finished }
   }
 }
