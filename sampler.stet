@@ -1,32 +1,22 @@
-// Wilson's algorithm, one small step at a time.
-//
-// A walk starts at the lowest group that isn't attached to a tree. It moves at random, erasing each
-// loop as it closes, until it meets a tree. Its path is then attached from the far end back, which
-// leaves the sampler at the group where that walk began.
+// Runs a Walker on the caller's random numbers and budget, and turns its edges into a forest.
+
+part proofs/pausing
 
 import ./forest { Forest }
 import ./graphs { Graph }
-import ./merged { is_optional, pick, total_weight }
+import ./merged { Merged }
+import ./walker { Walker }
 
 // One sample in progress. All of its state is here, so a copy goes on just as the original would.
 pub type Sampler {
   pub readonly graph: Graph,
-  // The group that the sampler is at, or the number of groups when it's done.
-  at: Size,
-  // The loop-free path from the start of this walk to `at`.
-  path: List<Move>,
-  marks: List<Mark>,
-  // The edges that have been attached.
-  chosen: List<u32>,
+  walker: Walker,
+  // The number that each step was given, or none if it needed none.
+  history: ProofOnly<List<Int?>>,
 }
-  claim every move in @path { is_optional(@graph.wiring.edges, move.edge) }
-  claim every edge in @chosen { is_optional(@graph.wiring.edges, edge) }
-
-data Move { from: u32, edge: u32 }
-
-// `path_index` is where the group last was on the path. Erasing a loop doesn't clear it, so it only
-// counts if the path's move at that index is from this group.
-data Mark { is_attached: Bool = false, path_index: u32 = 0 }
+  claim @walker.has_only_optional(@graph.wiring.edges)
+  // The state depends on the graph and the steps, and not on how calls divided them.
+  claim identical(replayed(@graph.merged, @history), some(@walker))
 
 // The caller was asked for a number from 0 to `limit - 1`, and gave another.
 pub data BadNumber { number: Int, limit: Int }
@@ -38,9 +28,8 @@ pub BadNumber is Shown {
 pub fn Sampler.new(graph: Graph) -> Sampler {
   claim identical(result.graph, graph)
 
-  var marks = List.filled(graph.merged.group_count(), Mark {})
-  for anchor in graph.merged.anchors { marks[anchor].is_attached = true }
-  Sampler { graph, at: 0, path: [], marks, chosen: [] }
+  prove identical(started(graph.merged), replayed(graph.merged, []))
+  Sampler { graph, walker: Walker.new(graph.merged), history: proof_only([]) }
 }
 
 // Takes up to `budget` steps. Returns the forest once it's finished, or none if the budget ends
@@ -59,7 +48,7 @@ pub fn Sampler.run<E>(edit self, budget: Size, below: fn(Int) -> Int fails E) ->
   if @is_done() { @forest() } else { none }
 }
 
-pub fn Sampler.is_done(self) -> Bool { @at == @marks.size }
+pub fn Sampler.is_done(self) -> Bool { @walker.is_done() }
 
 fn Sampler.advance<E>(edit self, budget: Size, below: fn(Int) -> Int fails E) {
   for _ in 0..budget {
@@ -68,40 +57,25 @@ fn Sampler.advance<E>(edit self, budget: Size, below: fn(Int) -> Int fails E) {
   }
 }
 
-// Every forest takes the same number of steps apart from its erased loops, and the loops are
-// independent of the forest. That's why giving up at a budget favors no forest, so don't add a step
-// that depends on how many walks there were.
 fn Sampler.step<E>(edit self, below: fn(Int) -> Int fails E) {
-  if not @marks[@at].is_attached {
-    limit = total_weight(@graph.merged.exits_of(@at))
+  require not @is_done()
+
+  if @walker.limit(@graph.merged) is some(limit) {
     number = below(limit)
     if not 0 <= number < limit { fail BadNumber { number, limit } }
-    @walk(number)
-  } else if @path.pop() is some(move) {
-    @marks[move.from].is_attached = true
-    @chosen.push(move.edge)
-    @at = move.from
+    @walker.move(@graph.merged, number)
+    @history = proof_only(@history + [some(number)])
   } else {
-    @at += 1
+    @walker.attach()
+    @history = proof_only(@history + [none])
   }
-}
-
-// Leaves by the exit that the number picks, and erases the loop if that returns to the path.
-fn Sampler.walk(edit self, number: Int) {
-  exit = pick(@graph.merged.exits_of(@at), number)
-  @marks[@at].path_index = u32(@path.size)
-  @path.push(Move { from: u32(@at), edge: exit.edge })
-  @at = exit.target
-
-  index = @marks[@at].path_index
-  if @path.get(index)?.from == exit.target { @path.truncate(index) }
 }
 
 fn Sampler.forest(self) -> Forest {
   claim @graph.is_spanned_by(result)
 
   var is_included = @graph.edges().map(edge => edge.rule == :required)
-  for edge in @chosen { is_included[edge] = true }
+  for edge in @walker.chosen { is_included[edge] = true }
   forest = Forest.grow(@graph.wiring, is_included, @graph.roots())
 
   // That the walks join each piece without a loop isn't proved, so it's checked here.

@@ -3,6 +3,7 @@
 
 import big { Nat }
 import ./tests/model { Small }
+import ./walker { Move }
 
 // The mass is proportional to the chance of being in this state, among those of the same step.
 data Branch { sampler: Sampler, mass: Nat }
@@ -31,7 +32,8 @@ fn after_one_step(branches: [Branch]) -> List<Branch> {
     for number in 0..ways[index] {
       var sampler = copy branch.sampler
       _ = sampler.run(1, _ => number)
-      state = State { at: sampler.at, path: sampler.path, chosen: sampler.chosen.sorted() }
+      walker = sampler.walker
+      state = State { at: walker.at, path: walker.path, chosen: walker.chosen.sorted() }
       edit joined = next.get_or_insert(state, Branch { sampler, mass: Nat.zero() })
       joined.mass = joined.mass.add(share)
     }

@@ -1,0 +1,68 @@
+// Wilson's algorithm, one small step at a time.
+//
+// A walk starts at the lowest group that isn't attached to a tree. It moves at random, erasing each
+// loop as it closes, until it meets a tree. Its path is then attached from the far end back, which
+// leaves the walker at the group where that walk began.
+//
+// Every forest takes the same number of steps apart from its erased loops, and the loops are
+// independent of the forest. That's why giving up at a budget favors no forest, so don't add a step
+// that depends on how many walks there were.
+
+import ./merged { Merged, is_optional, pick, total_weight }
+import ./wiring { Edge }
+
+internal type Walker {
+  // The group that the walker is at, or the number of groups when it's done.
+  internal readonly at: Size,
+  // The loop-free path from the start of this walk to `at`.
+  internal readonly path: List<Move>,
+  // The edges that have been attached.
+  internal readonly chosen: List<u32>,
+  marks: List<Mark>,
+}
+
+internal data Move { from: u32, edge: u32 }
+
+// `path_index` is where the group last was on the path. Erasing a loop doesn't clear it, so it only
+// counts if the path's move at that index is from this group.
+data Mark { is_attached: Bool = false, path_index: u32 = 0 }
+
+internal fn Walker.new(merged: Merged) -> Walker {
+  var marks = List.filled(merged.group_count(), Mark {})
+  for anchor in merged.anchors { marks[anchor].is_attached = true }
+  Walker { at: 0, path: [], chosen: [], marks }
+}
+
+internal fn Walker.is_done(self) -> Bool { @at == @marks.size }
+
+// If the next step is a random move, returns the limit that its number has to be below.
+internal fn Walker.limit(self, merged: Merged) -> Int? {
+  if @marks[@at].is_attached { none } else { total_weight(merged.exits_of(@at)) }
+}
+
+// Leaves by the exit that the number picks, and erases the loop if that returns to the path.
+internal fn Walker.move(edit self, merged: Merged, number: Int) {
+  exit = pick(merged.exits_of(@at), number)
+  @marks[@at].path_index = u32(@path.size)
+  @path.push(Move { from: u32(@at), edge: exit.edge })
+  @at = exit.target
+
+  index = @marks[@at].path_index
+  if @path.get(index)?.from == exit.target { @path.truncate(index) }
+}
+
+// Attaches the path's last move, or with no path left, goes on to the next group.
+internal fn Walker.attach(edit self) {
+  if @path.pop() is some(last) {
+    @marks[last.from].is_attached = true
+    @chosen.push(last.edge)
+    @at = last.from
+  } else {
+    @at += 1
+  }
+}
+
+internal spec fn Walker.has_only_optional(self, edges: [Edge]) -> Bool {
+  (every move in @path { is_optional(edges, move.edge) })
+    and every edge in @chosen { is_optional(edges, edge) }
+}
