@@ -37,14 +37,9 @@ internal fn Forest.grow(wiring: Wiring, is_included: [Bool], roots: [Int]) -> Fo
     queue: Deque(),
   }
 
-  for root in roots {
-    invariant search.is_sound(wiring, is_included) and search.is_closed(wiring, is_included)
-
-    search.add_tree(wiring, is_included, root)
-  }
+  for root in roots { search.add_tree(wiring, is_included, root) }
 
   for root in 0..wiring.node_count {
-    invariant search.is_sound(wiring, is_included) and search.is_closed(wiring, is_included)
     invariant every node in 0..root { search.is_reached[node] }
 
     search.add_tree(wiring, is_included, root)
@@ -105,7 +100,6 @@ fn Search.add_tree(edit self, wiring: Wiring, is_included: [Bool], root: Size) {
   @queue.push_back(root)
   while @queue.pop_front() is some(parent) {
     invariant @is_sound(wiring, is_included) and @is_growing(wiring, is_included, root, none)
-    invariant @is_reached[root] and @has_reached_all(old @is_reached)
 
     neighbors = wiring.network.successors(parent)
     for at, edge in wiring.network.out_edges(parent) {

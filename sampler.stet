@@ -28,7 +28,6 @@ pub BadNumber is Shown {
 pub fn Sampler.new(graph: Graph) -> Sampler {
   claim identical(result.graph, graph)
 
-  prove identical(started(graph.merged), replayed(graph.merged, []))
   Sampler { graph, walker: Walker.new(graph.merged), history: proof_only([]) }
 }
 

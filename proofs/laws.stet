@@ -23,10 +23,6 @@ pub proof fn has_no_loop(forest: Forest, edges: [Edge], ring: Loop) {
 
   // Both of the edges at the loop's deepest node would have to be that node's one link.
   spec size = ring.nodes.size
-  prove every at in 0..size { 0 <= ring.nodes[at] < forest.places.size } by {
-    prove 0 <= ring.edges[at] < edges.size
-  }
-
   spec depths = ring.nodes.map(node => Int(forest.places[node].depth))
   spec at = position_of_largest(depths)
   spec before = if at == 0 { size - 1 } else { at - 1 }
@@ -36,6 +32,7 @@ pub proof fn has_no_loop(forest: Forest, edges: [Edge], ring: Loop) {
     links_by(forest.places, ring.nodes[at], ring.edges[at]) and at != after
   }
 
+  // The edge that arrives there is a different one, so the two can't both be used.
   prove if forest.edges.has(ring.edges[before]) {
     links_by(forest.places, ring.nodes[at], ring.edges[before])
   }
@@ -71,8 +68,6 @@ proof fn is_on_side_of_root(forest: Forest, edges: [Edge], sides: [Bool], node: 
   claim sides[node] == sides[forest.places[node].root]
     or any number in forest.edges { sides[edges[number].a] != sides[edges[number].b] }
 
-  prove is_placed(edges, forest.places, node)
-
   if forest.places[node].link is some(link) {
     is_on_side_of_root(forest, edges, sides, link.parent)
   }
@@ -89,12 +84,6 @@ pub proof fn has_one_fewer_edge(forest: Forest, edges: [Edge], root: Size) {
   spec numbers = edges_of_tree(forest, edges, root) + [-1]
   prove nodes.all_distinct(node => node)
   prove numbers.all_distinct(number => number)
-  prove every node in nodes {
-    numbers.has(edge_above(forest, node))
-      and node_below(forest, edges, root, edge_above(forest, node)) == node
-  } by {
-    node_has_its_edge(forest, edges, root, node)
-  }
 
   prove every number in numbers {
     nodes.has(node_below(forest, edges, root, number))
@@ -107,25 +96,12 @@ pub proof fn has_one_fewer_edge(forest: Forest, edges: [Edge], root: Size) {
   pigeonhole(numbers, number => node_below(forest, edges, root, number), nodes)
 }
 
-proof fn node_has_its_edge(forest: Forest, edges: [Edge], root: Size, node: Int) {
-  require forest.is_forest_of(edges), forest.roots.has(root), forest.connects(node, root)
-
-  spec number = edge_above(forest, node)
-  claim number == -1 or is_edge_of_tree(forest, edges, root, number)
-  claim node_below(forest, edges, root, number) == node
-
-  prove is_placed(edges, forest.places, root) and is_placed(edges, forest.places, node)
-  if forest.places[node].link is some(link) { prove is_placed(edges, forest.places, link.parent) }
-}
-
 proof fn edge_has_its_node(forest: Forest, edges: [Edge], root: Size, number: Int) {
   require forest.is_forest_of(edges), forest.roots.has(root)
   require number == -1 or is_edge_of_tree(forest, edges, root, number)
 
   spec node = node_below(forest, edges, root, number)
   claim forest.connects(node, root) and edge_above(forest, node) == number
-
-  prove is_placed(edges, forest.places, node)
 }
 
 pub spec fn nodes_of_tree(forest: Forest, root: Int) -> [Int] {

@@ -31,8 +31,6 @@ proof fn histories_agree(merged: Merged, one: [Int?], other: [Int?], numbers: [I
     histories_agree(merged, one, other, numbers, steps - 1)
     starts_are_valid(merged, one, steps)
     starts_are_valid(merged, other, steps)
-    prove (one[steps - 1] is none) == (other[steps - 1] is none)
-    prove one[steps - 1] == other[steps - 1]
   }
 }
 
