@@ -1,0 +1,159 @@
+// Compares the sampler, step by step, with a plain version of Wilson's algorithm. The tests that
+// work out exact chances can only afford tiny graphs and weights, and these carry on from there.
+
+import random
+import spanning { Edge, Graph, Sampler }
+import ./model { Small }
+
+// `limits` has the limit that each step's number was drawn below, or none if it needed no number.
+data Trace { limits: List<Int?>, edges: List<Int>? }
+
+const max_steps = 5000
+
+// A group is the nodes that required edges join, and is known by its lowest node.
+fn plain_wilson(node_count: Size, edges: [Edge], seed: Int) -> Trace {
+  numbers = List.filled_by(edges.size, number => number)
+  groups = model.labels(node_count, edges.filter(edge => edge.rule == :required))
+  exits = List.filled_by(node_count, group => numbers.filter(number => {
+    edge = edges[number]
+    edge.rule == :optional and (groups[edge.a] == group) != (groups[edge.b] == group)
+  }))
+
+  totals = exits.map(leaving => leaving.sum(number => edges[number].weight))
+  var tree = heaviest_of_each_piece(model.piece_labels(node_count, edges), groups, totals)
+  var used = numbers.filter(number => edges[number].rule == :required)
+  var rng = random.new(seed), limits = List<Int?>()
+  for start in Set.of(groups) {
+    var visited: List<Int> = [start], crossed = List<Int>(), at = start
+    while not tree.has(at) {
+      if limits.size > max_steps { return Trace { limits, edges: none } }
+      limits.push(totals[at])
+      number = edge_holding(rng.below(totals[at]), exits[at], edges)
+      at = groups[edges[number].a] + groups[edges[number].b] - at
+      crossed.push(number)
+      visited.push(at)
+      first_visit = visited.find(at) else panic("it was just added")
+      crossed.truncate(first_visit)
+      visited.truncate(first_visit + 1)
+    }
+
+    // Attaching each edge is a step, and so is moving on to the next group.
+    limits.grow_by(crossed.size + 1, none)
+    used.extend(crossed)
+    tree.extend(visited)
+  }
+
+  Trace { limits, edges: used.sorted() }
+}
+
+fn heaviest_of_each_piece(pieces: [Int], groups: [Int], totals: [Int]) -> Set<Int> {
+  Set.of(Set.of(pieces).map(piece => {
+    members = groups.filter(group => pieces[group] == piece)
+    members.min_by(group => (-totals[group], group)) else panic("a piece has a node")
+  }))
+}
+
+// Each edge holds as many tickets as its weight.
+fn edge_holding(ticket: Int, numbers: [Int], edges: [Edge]) -> Int {
+  var left = ticket
+  for number in numbers {
+    if left < edges[number].weight { return number }
+    left -= edges[number].weight
+  }
+
+  panic("the ticket is below the total weight")
+}
+
+// Each call has to ask for the numbers of exactly the next `budget` steps, and the forest has to
+// come from the call that takes the last step.
+fn expect_plain_steps(graph: Graph, seed: Int, budget: Size) {
+  trace = plain_wilson(graph.node_count(), graph.edges(), seed)
+  var rng = random.new(seed), sampler = Sampler.new(graph)
+  for first in 0..trace.limits.size by budget {
+    is_last = first + budget >= trace.limits.size
+    if is_last and trace.edges is none { return }
+
+    var asked = List<Int>()
+    forest = sampler.run(budget, limit => {
+      asked.push(limit)
+      rng.below(limit)
+    })
+
+    expect asked == trace.limits[first..].first_items(budget).filter_map(limit => limit)
+    expect forest?.edges == if is_last { trace.edges } else { none }
+  }
+}
+
+type Bits = Int where 0 <= it <= 58
+type Budget = Int where 1 <= it <= 40
+
+fn reweighted(edges: [Edge], heaviest: Int, seed: Int) -> List<Edge> {
+  var rng = random.new(seed)
+  edges.map(edge => Edge { ..edge, weight: rng.between(1, heaviest) })
+}
+
+test "the steps are the plain version's, whatever the weights and the budget" (
+  small: Small,
+  bits: Bits,
+  budget: Budget,
+  seed: Int,
+) {
+  graph = small.graph() else return
+  edges = reweighted(graph.edges(), 1 << bits, seed)
+  expect_plain_steps(Graph.new(graph.node_count(), edges), seed, budget)
+}
+
+test "so they are in a maze, at small and large budgets" {
+  graph = Graph.new(400, reweighted(model.grid(20, 20), 50_000, 1))
+  expect_plain_steps(graph, 2, each(1, 2, 3, 64, 999, 1000, 1001))
+}
+
+test "so they are where each node has hundreds of edges" {
+  var rng = random.new(3)
+  edges = List.filled_by(6000, number => Edge {
+    a: rng.below(30),
+    b: rng.below(30),
+    rule: if number < 3 { :required } else if number % 10 == 0 { :banned } else { :optional },
+  })
+
+  expect_plain_steps(Graph.new(30, reweighted(edges, each(1, 1 << 20, 1 << 45), 4)), 5, 7)
+}
+
+test "each of 300 parallel edges is picked by as many numbers as its weight" {
+  edges = List.filled_by(300, number => Edge { a: 0, b: 1, weight: (1 << (number % 50)) + number })
+  graph = Graph.new(2, edges)
+  var first = 0
+  for number, edge in edges {
+    for given in [first, first + edge.weight - 1] {
+      forest = spanning.sample(graph, limit => {
+        expect limit == edges.sum(other => other.weight)
+        given
+      })
+
+      expect forest.edges == [number]
+    }
+
+    first += edge.weight
+  }
+}
+
+test "a loop is erased at the far end of a long walk" {
+  // A chain with two edges between neighbors. Its last link is heavy, so the walk ends there.
+  last = 70_000
+  var edges = List.filled_by(2 * last, number => Edge { a: number / 2, b: number / 2 + 1 })
+  edges.push(Edge { a: last, b: last + 1, weight: 9 })
+
+  // From inside the chain, 0 and 1 go back and 2 and 3 go on. The walk goes out by the even edges,
+  // comes back to the turn, and goes on again by the odd ones.
+  turn = each(1, 66_000, last - 2)
+  back = last - 1 - turn
+  numbers = [0] + List.filled(last - 2, 2) + List.filled(back, 0) + List.filled(back + 1, 3) + [0]
+  var used = 0
+  forest = spanning.sample(Graph.new(last + 2, edges), _ => {
+    used += 1
+    numbers[used - 1]
+  })
+
+  expect used == numbers.size
+  expect forest.edges == List.filled_by(last + 1, at => 2 * at + Int(turn <= at < last))
+}
