@@ -1,6 +1,6 @@
 import big { Nat }
-import spanning { Edge, Graph, PieceTooLarge }
-import ./model { Small }
+import spanning { Chance, Edge, Graph, PieceTooLarge }
+import ./model { Bits, Small }
 
 fn shown(graph: Graph) -> List<Text> { spanning.edge_chances(graph).map(chance => "{chance}") }
 
@@ -62,6 +62,44 @@ test "each edge of a complete graph of 30 nodes has a chance of 2 in 30" {
   }
 
   expect shown(Graph.new(30, edges)) == List<Text>.filled(435, "1/15")
+}
+
+fn nat(n: Int) -> Nat { Nat.from_u64(u64(n)) }
+
+fn product(numbers: [Int]) -> Nat {
+  var result = nat(1)
+  for number in numbers { result = result.mul(nat(number)) }
+  result
+}
+
+fn is_share(chance: Chance, share: Nat, total: Nat) -> Bool {
+  chance.numerator.mul(total) == share.mul(chance.denominator)
+    and chance.numerator.gcd(chance.denominator) == nat(1)
+}
+
+test "an edge's chance is exact for weights of every size" (small: Small, bits: Bits, seed: Int) {
+  graph = small.graph() else return
+  edges = model.reweighted(graph.edges(), 1 << bits, seed)
+  var shares = List.filled(edges.size, Nat.zero()), total = Nat.zero()
+  for numbers, _ in model.all_forests(graph.node_count(), graph.edges()) {
+    weight = product(numbers.map(number => edges[number].weight))
+    total = total.add(weight)
+    for number in numbers { shares[number] = shares[number].add(weight) }
+  }
+
+  for number, chance in spanning.edge_chances(Graph.new(graph.node_count(), edges)) {
+    expect is_share(chance, shares[number], total)
+  }
+}
+
+test "the chances of a complete graph of 100 nodes follow Cayley's formula" {
+  set_time_limit(120s)
+  sizes = List.filled_by(100, node => 1 + node * 37 % 101)
+  edges = model.complete(sizes)
+  chances = spanning.edge_chances(Graph.new(100, edges))
+  for number, edge in edges {
+    expect is_share(chances[number], nat(sizes[edge.a] + sizes[edge.b]), nat(sizes.sum()))
+  }
 }
 
 test "max_nodes limits each piece, once its required edges have been merged" {

@@ -1,5 +1,6 @@
 // Small generated graphs, and slow answers about them that follow the spec's words.
 
+import random
 import spanning { Edge, Graph }
 
 pub type SmallNode = Int where 0 <= it < 6
@@ -80,6 +81,25 @@ pub fn grid(width: Size, height: Size) -> List<Edge> {
   for node in 0..width * height {
     if node % width > 0 { edges.push(Edge { a: node - 1, b: node }) }
     if node >= width { edges.push(Edge { a: node - width, b: node }) }
+  }
+
+  edges
+}
+
+// Ten weights of this many bits still add up to an Int.
+pub type Bits = Int where 0 <= it <= 58
+
+pub fn reweighted(edges: [Edge], heaviest: Int, seed: Int) -> List<Edge> {
+  var rng = random.new(seed)
+  edges.map(edge => Edge { ..edge, weight: rng.between(1, heaviest) })
+}
+
+// A complete graph in which an edge's weight is the product of its ends' sizes. By the weighted
+// form of Cayley's formula, an edge's chance is then its ends' share of all the sizes.
+pub fn complete(sizes: [Int]) -> List<Edge> {
+  var edges = List<Edge>()
+  for a, size in sizes {
+    for b in 0..a { edges.push(Edge { a, b, weight: size * sizes[b] }) }
   }
 
   edges

@@ -140,3 +140,23 @@ test "seeded samples come up about as often as their weights say" {
     expect (F64(counts.get(edges) else 0) - mean).abs() < 4.0 * mean.sqrt()
   }
 }
+
+test "in a large complete graph, each node gets about as many edges as Cayley's formula says" {
+  sizes = List.filled_by(100, node => 100 + 30 * node)
+  edges = model.complete(sizes)
+  graph = Graph.new(100, edges)
+  samples = 1000
+  var rng = random.new(1), counts = List.filled(100, 0)
+  for _ in 0..samples {
+    for number in spanning.sample(graph, limit => rng.below(limit)).edges {
+      counts[edges[number].a] += 1
+      counts[edges[number].b] += 1
+    }
+  }
+
+  // A node always has one edge, and its share of the other 98 ends is its share of the sizes.
+  for node, size in sizes {
+    mean = F64(samples * 98 * size) / F64(sizes.sum())
+    expect (F64(counts[node] - samples) - mean).abs() < 4.0 * mean.sqrt()
+  }
+}

@@ -3,7 +3,7 @@
 
 import random
 import spanning { Edge, Graph, Sampler }
-import ./model { Small }
+import ./model { Bits, Small }
 
 // `limits` has the limit that each step's number was drawn below, or none if it needed no number.
 data Trace { limits: List<Int?>, edges: List<Int>? }
@@ -84,13 +84,7 @@ fn expect_plain_steps(graph: Graph, seed: Int, budget: Size) {
   }
 }
 
-type Bits = Int where 0 <= it <= 58
 type Budget = Int where 1 <= it <= 40
-
-fn reweighted(edges: [Edge], heaviest: Int, seed: Int) -> List<Edge> {
-  var rng = random.new(seed)
-  edges.map(edge => Edge { ..edge, weight: rng.between(1, heaviest) })
-}
 
 test "the steps are the plain version's, whatever the weights and the budget" (
   small: Small,
@@ -99,12 +93,12 @@ test "the steps are the plain version's, whatever the weights and the budget" (
   seed: Int,
 ) {
   graph = small.graph() else return
-  edges = reweighted(graph.edges(), 1 << bits, seed)
+  edges = model.reweighted(graph.edges(), 1 << bits, seed)
   expect_plain_steps(Graph.new(graph.node_count(), edges), seed, budget)
 }
 
 test "so they are in a maze, at small and large budgets" {
-  graph = Graph.new(400, reweighted(model.grid(20, 20), 50_000, 1))
+  graph = Graph.new(400, model.reweighted(model.grid(20, 20), 50_000, 1))
   expect_plain_steps(graph, 2, each(1, 2, 3, 64, 999, 1000, 1001))
 }
 
@@ -116,7 +110,7 @@ test "so they are where each node has hundreds of edges" {
     rule: if number < 3 { :required } else if number % 10 == 0 { :banned } else { :optional },
   })
 
-  expect_plain_steps(Graph.new(30, reweighted(edges, each(1, 1 << 20, 1 << 45), 4)), 5, 7)
+  expect_plain_steps(Graph.new(30, model.reweighted(edges, each(1, 1 << 20, 1 << 45), 4)), 5, 7)
 }
 
 test "each of 300 parallel edges is picked by as many numbers as its weight" {
