@@ -1,6 +1,6 @@
 // A rooted forest, and the breadth-first search that makes one from a set of edges.
 
-part proofs/laws, proofs/search
+part proofs/laws, proofs/routes, proofs/search
 
 import ./wiring { Edge, Wiring }
 
@@ -18,6 +18,7 @@ pub type Forest {
   // The place of each node.
   pub readonly places: List<Place>,
 }
+  claim every node in 0..@places.size { leads_up(@places, node) }
 
 // Joins all that the included edges can join, and leaves out any of them that would close a loop.
 // A tree's root is the first of `roots` that it holds, or else its lowest node.
@@ -69,8 +70,20 @@ pub fn Forest.has_edge(self, edge: Int) -> Bool {
 pub fn Forest.path(self, from: Size, to: Size) -> List<Size>? {
   require from < @places.size, to < @places.size
 
+  claim never panics
+  claim terminates
+  claim (result is not none) == @connects(from, to)
+
+  // path_is_sound says that this route is a real path.
+  claim if result is some(numbers) { numbers == @route(from, to).edges }
+
   var up = List<Size>(), down = List<Size>(), near = from, far = to
   while near != far {
+    invariant near < @places.size and far < @places.size
+    invariant @connects(near, from) and @connects(far, to)
+    invariant @route(from, to).edges == up + @route(near, far).edges + down.reversed()
+    decreases @places[near].depth + @places[far].depth
+
     if @places[near].depth >= @places[far].depth {
       link = try @places[near].link
       up.push(link.edge)
@@ -159,6 +172,29 @@ pub spec fn Forest.is_forest_of(self, edges: [Edge]) -> Bool {
 // Whether two nodes are in the same tree.
 pub spec fn Forest.connects(self, one: Int, other: Int) -> Bool {
   0 <= one < @places.size and 0 <= other < @places.size and @places[one].root == @places[other].root
+}
+
+// The nodes in the order that they're visited, and the edge that's crossed after each but the last.
+pub spec data Route { nodes: List<Int>, edges: List<Int> }
+
+// The route leads from one node to the other along these edges, and repeats no node or edge.
+pub spec fn Route.is_path(self, edges: [Edge], from: Int, to: Int) -> Bool {
+  @nodes.size == @edges.size + 1
+    and @nodes[0] == from
+    and @nodes[@edges.size] == to
+    and @nodes.all_distinct(node => node)
+    and @edges.all_distinct(number => number)
+    and every at, number in @edges {
+      0 <= number < edges.size and edges[number].joins(@nodes[at], @nodes[at + 1])
+    }
+}
+
+spec fn leads_up(places: [Place], node: Int) -> Bool {
+  place = places[node]
+  link = place.link else return place.root == node and place.depth == 0
+  link.parent < places.size
+    and place.root == places[link.parent].root
+    and place.depth == places[link.parent].depth + 1
 }
 
 internal spec fn is_placed(edges: [Edge], places: [Place], node: Int) -> Bool {

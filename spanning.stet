@@ -19,6 +19,7 @@ pub type BadNumber = sampler.BadNumber
 pub type Forest = forest.Forest
 pub type Place = forest.Place
 pub type Link = forest.Link
+pub type Route = forest.Route  // This is only for proofs.
 
 pub type Chance = chances.Chance
 pub type PieceTooLarge = chances.PieceTooLarge

@@ -31,6 +31,35 @@ test "each link is an edge of the forest that leads toward the root" (small: Sma
   }
 }
 
+// A tree has only one way between two nodes that repeats no edge.
+fn expect_path(graph: Graph, forest: Forest, from: Size, to: Size) {
+  pieces = model.piece_labels(graph.node_count(), graph.edges())
+  found = forest.path(from, to)
+  expect (found is not none) == (pieces[from] == pieces[to])
+  numbers = found else return
+  var at: Int = from
+  for number in numbers {
+    edge = graph.edges()[number]
+    expect forest.edges.has(number) and (edge.a == at or edge.b == at)
+    at = edge.a + edge.b - at
+  }
+
+  expect at == to and Set.of(numbers).size == numbers.size
+}
+
+test "a path leads along the forest between any two nodes of a piece" (small: Small, seed: Int) {
+  graph = small.graph() else return
+  forest = seeded(graph, seed)
+  for from in 0..small.node_count() {
+    for to in 0..small.node_count() { expect_path(graph, forest, from, to) }
+  }
+}
+
+test "so it does in a maze" (seed: Int, from: u8, to: u8) {
+  graph = Graph.new(256, model.grid(16, 16))
+  expect_path(graph, seeded(graph, seed), from, to)
+}
+
 test "the choice of root doesn't change the edges" (small: Small, seed: Int) {
   graph = small.graph() else return
   rerooted = seeded(Graph.new(small.node_count(), small.edges(), roots: [small.last_node]), seed)
