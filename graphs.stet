@@ -37,7 +37,7 @@ pub type Graph {
   internal readonly pieces: Frozen<Forest>,
   internal readonly merged: Frozen<Merged>,
 }
-  claim @merged.has_only_optional(@wiring.edges)
+  claim @merged.edges == @wiring.edges
 
 // Checks a graph whose nodes are numbered from 0. A piece's root is the one of `roots` that it
 // holds, or else its lowest node. The choice of roots has no effect on which edges are picked.
@@ -70,6 +70,9 @@ pub fn Graph.roots(self) -> [Size] { @pieces.roots }
 // Returns the forest that the required edges make by themselves.
 fn join_required(wiring: Wiring) -> Forest fails Problem {
   claim if succeeds { has_no_required_loop(wiring.edges) }
+  claim if succeeds {
+    result.places.size == wiring.node_count and result.is_forest_of(wiring.edges)
+  }
 
   forest = Forest.grow(wiring, wiring.edges.map(edge => edge.rule == :required), [])
   for number, edge in wiring.edges {

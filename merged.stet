@@ -2,94 +2,90 @@
 // only the optional edges between different groups remain. Its spanning forests correspond one to
 // one with the allowed forests of the whole graph, and have proportional weights.
 
-import graph { Network }
-import ./forest { Forest }
+import ./exits { Exit, ExitTable, are_grouped, total_weight }
+import ./forest { Forest, roots_are_sound }
 import ./wiring { Edge, Wiring }
-
-// One way out of a group. The running total is its weight plus those of the exits before it.
-internal data Exit { running_total: Int, target: u32, edge: u32 }
 
 internal type Merged {
   // Each node's group.
   internal readonly group_of: List<Size>,
   // One group of each connected piece, which its tree grows from.
   internal readonly anchors: List<Size>,
-  // A group's exits run from its offset to the next group's.
-  offsets: List<u32>,
-  exits: List<Exit>,
+  internal readonly table: ExitTable,
+  // The edges of the whole graph.
+  internal readonly edges: ProofOnly<List<Edge>>,
 }
+  claim are_grouped(@edges, @group_of, @table.group_count()) and @table.lists(@edges, @group_of)
 
 // The weights of the edges that leave this node's group add up to more than an Int holds.
 internal data TooHeavy { node: Size }
 
 // `required` is the forest of the required edges, and `pieces` that of all but the banned ones.
 internal fn Merged.of(wiring: Wiring, required: Forest, pieces: Forest) -> Merged fails TooHeavy {
-  claim if succeeds { result.has_only_optional(wiring.edges) }
+  proved require every edge in wiring.edges { edge.weight >= 1 }
+  proved require required.places.size == wiring.node_count and required.is_forest_of(wiring.edges)
 
-  var group_of = List<Size>.filled(wiring.node_count, 0)
-  for group, root in required.roots { group_of[root] = group }
-  for node, place in required.places { group_of[node] = group_of[place.root] }
+  claim if succeeds { result.edges == wiring.edges }
 
-  var ends = List<(Int, Int)>(), numbers = List<u32>()
-  for number, edge in wiring.edges {
-    if edge.rule == :optional and group_of[edge.a] != group_of[edge.b] {
-      ends.push((group_of[edge.a], group_of[edge.b]))
-      numbers.push(u32(number))
-    }
+  group_of = number_groups(required, proof_only(wiring.edges))
+  table = ExitTable.of(wiring.edges, group_of, required.roots.size) catch e {
+    fail TooHeavy { node: required.roots[e.group] }
   }
 
-  network = Network.undirected(required.roots.size, ends) else panic("merging adds nothing")
-  var offsets: List<u32> = [0], exits = List<Exit>(), totals = List<Int>()
-  for group, node in required.roots {
-    var running_total = 0
-    targets = network.successors(group)
-    for at, kept in network.out_edges(group) {
-      edge = numbers[kept]
-      running_total = running_total.checked_add(wiring.edges[edge].weight)
-        else fail TooHeavy { node }
-      exits.push(Exit { running_total, target: targets[at], edge })
-    }
+  anchors = heaviest_groups(pieces, group_of, table)
+  Merged { group_of, anchors, table, edges: proof_only(wiring.edges) }
+}
 
-    offsets.push(u32(exits.size))
-    totals.push(running_total)
+// A node's group is the position of its root among the roots.
+fn number_groups(required: Forest, edges: ProofOnly<List<Edge>>) -> List<Size> {
+  proved require required.is_forest_of(edges)
+
+  claim never panics
+  claim result.size == required.places.size and required.roots.size <= result.size
+  claim every node, group in result {
+    group < required.roots.size and required.roots[group] == required.places[node].root
   }
 
-  anchors = heaviest_groups(pieces, group_of, totals)
-  Merged { group_of, anchors, offsets, exits }
+  proof roots_are_sound(required, edges)
+  var group_of = List<Size>.filled(required.places.size, 0)
+  for group, root in required.roots {
+    invariant every done in 0..group { group_of[required.roots[done]] == done }
+
+    group_of[root] = group
+  }
+
+  for node, place in required.places {
+    invariant every group, root in required.roots { group_of[root] == group }
+    invariant every done in 0..node {
+      group_of[done] < required.roots.size
+        and required.roots[group_of[done]] == required.places[done].root
+    }
+
+    group_of[node] = group_of[place.root]
+  }
+
+  group_of
 }
 
 // Any anchors would give the same chances. Walks spend most of their time at heavy groups, so those
 // are found soonest.
-fn heaviest_groups(pieces: Forest, group_of: [Size], totals: [Int]) -> List<Size> {
+fn heaviest_groups(pieces: Forest, group_of: [Size], table: ExitTable) -> List<Size> {
   // A tie goes to the lowest node, so that the choice of roots can't change a walk.
   var heaviest_by_root = Map<Size, Size>()
   for node, place in pieces.places {
     group = group_of[node]
     edit heaviest = heaviest_by_root.get_or_insert(place.root, group)
-    if totals[group] > totals[heaviest] { heaviest = group }
+    if total_weight(table.exits_of(group)) > total_weight(table.exits_of(heaviest)) {
+      heaviest = group
+    }
   }
 
   heaviest_by_root.values()
 }
 
-internal fn Merged.group_count(self) -> Size { @offsets.size - 1 }
+internal fn Merged.group_count(self) -> Size { @table.group_count() }
 
-internal fn Merged.exits_of(self, group: Size) -> [Exit] {
-  @exits[@offsets[group]..@offsets[group + 1]]
-}
-
-internal fn total_weight(exits: [Exit]) -> Int { exits.last()?.running_total else 0 }
-
-// Each exit is picked by as many of the numbers below the total weight as its own weight.
-internal fn pick(exits: [Exit], number: Int) -> Exit {
-  claim exits.has(result)
-
-  exits[exits.partition_point(exit => exit.running_total <= number)]
-}
-
-internal spec fn Merged.has_only_optional(self, edges: [Edge]) -> Bool {
-  every exit in @exits { is_optional(edges, exit.edge) }
-}
+internal fn Merged.exits_of(self, group: Size) -> [Exit] { @table.exits_of(group) }
 
 internal spec fn is_optional(edges: [Edge], number: Int) -> Bool {
   0 <= number < edges.size and edges[number].rule == :optional

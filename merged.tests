@@ -1,3 +1,4 @@
+import ./exits { pick }
 import ./graphs { Graph }
 import ./wiring { Edge }
 

@@ -8,7 +8,8 @@
 // independent of the forest. That's why giving up at a budget favors no forest, so don't add a step
 // that depends on how many walks there were.
 
-import ./merged { Merged, is_optional, pick, total_weight }
+import ./exits { pick, total_weight }
+import ./merged { Merged, is_optional }
 import ./wiring { Edge }
 
 internal type Walker {

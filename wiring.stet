@@ -12,6 +12,7 @@ internal type Wiring {
   internal readonly edges: List<Edge>,
   internal readonly network: Network,
 }
+  claim @node_count <= 1 << 30 and @edges.size <= 1 << 30
   claim @network.graph.node_count == @node_count and @network.edge_count == @edges.size
   claim every edge in @edges { 0 <= edge.a < @node_count and 0 <= edge.b < @node_count }
   claim every node in 0..@node_count { is_indexed(@edges, @network, node) }

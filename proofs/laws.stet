@@ -73,6 +73,29 @@ proof fn is_on_side_of_root(forest: Forest, edges: [Edge], sides: [Bool], node: 
   }
 }
 
+// Each node's root is listed as a root, and is its own root.
+internal proof fn roots_are_sound(forest: Forest, edges: [Edge]) {
+  require forest.is_forest_of(edges)
+
+  claim forest.roots.size <= forest.places.size
+  claim every root in forest.roots { forest.places[root].root == root }
+  claim every place in forest.places { forest.roots.has(place.root) }
+
+  pigeonhole_in_range(forest.roots, root => Int(root), 0, forest.places.size)
+  prove every node, place in forest.places { forest.roots.has(place.root) } by {
+    root_is_listed(forest, edges, node)
+  }
+}
+
+proof fn root_is_listed(forest: Forest, edges: [Edge], node: Size) {
+  require forest.is_forest_of(edges), node < forest.places.size
+  decreases forest.places[node].depth
+
+  claim forest.roots.has(forest.places[node].root)
+
+  if forest.places[node].link is some(link) { root_is_listed(forest, edges, link.parent) }
+}
+
 // Each tree has one fewer edge than it has nodes.
 pub proof fn has_one_fewer_edge(forest: Forest, edges: [Edge], root: Size) {
   require forest.is_forest_of(edges), forest.roots.has(root)
