@@ -24,12 +24,10 @@ pub type Forest {
 // A tree's root is the first of `roots` that it holds, or else its lowest node.
 internal fn Forest.grow(wiring: Wiring, is_included: [Bool], roots: [Int]) -> Forest {
   require is_included.size == wiring.edges.size
+  proved require every root in roots { 0 <= root < wiring.node_count }
 
-  claim result.places.size == wiring.node_count and result.is_forest_of(wiring.edges)
-  claim every edge in result.edges { is_included[edge] }
-  claim every number, edge in wiring.edges {
-    if is_included[number] { result.connects(edge.a, edge.b) }
-  }
+  claim result.places.size == wiring.node_count and result.spans(wiring.edges, is_included)
+  claim result.is_rooted_at(roots)
 
   var search = Search {
     places: List.filled_by(wiring.node_count, node => Place { root: node, depth: 0, link: none }),
@@ -38,10 +36,33 @@ internal fn Forest.grow(wiring: Wiring, is_included: [Bool], roots: [Int]) -> Fo
     queue: Deque(),
   }
 
-  for root in roots { search.add_tree(wiring, is_included, root) }
+  for at, root in roots {
+    invariant search.is_sound(wiring, is_included) and search.is_closed(wiring, is_included)
+    invariant every node, place in search.places { place.root <= node or roots.has(place.root) }
+    invariant every node, place in search.places {
+      if search.is_reached[node] { roots[..at].has(place.root) }
+    }
+
+    invariant every done in 0..at {
+      search.is_reached[roots[done]] and roots[..done + 1].has(search.places[roots[done]].root)
+    }
+
+    spec before = search
+    search.add_tree(wiring, is_included, root)
+    prove every done in 0..at {
+      search.is_reached[roots[done]] and search.places[roots[done]] == before.places[roots[done]]
+    }
+
+    prove roots[..at + 1].has(search.places[root].root)
+  }
 
   for root in 0..wiring.node_count {
     invariant every node in 0..root { search.is_reached[node] }
+    invariant every at, named in roots {
+      search.is_reached[named] and roots[..at + 1].has(search.places[named].root)
+    }
+
+    invariant every node, place in search.places { place.root <= node or roots.has(place.root) }
 
     search.add_tree(wiring, is_included, root)
   }
@@ -106,18 +127,19 @@ fn Search.add_tree(edit self, wiring: Wiring, is_included: [Bool], root: Size) {
   proved require @is_sound(wiring, is_included) and @is_closed(wiring, is_included)
 
   claim @is_sound(wiring, is_included) and @is_closed(wiring, is_included)
-  claim @is_reached[root] and @has_reached_all(old @is_reached)
+  claim @is_reached[root] and @only_adds_tree(old self, root)
 
   if @is_reached[root] { return }
   @is_reached[root] = true
   @queue.push_back(root)
   while @queue.pop_front() is some(parent) {
     invariant @is_sound(wiring, is_included) and @is_growing(wiring, is_included, root, none)
+    invariant @is_reached[root] and @only_adds_tree(old self, root)
 
     neighbors = wiring.network.successors(parent)
     for at, edge in wiring.network.out_edges(parent) {
       invariant @is_sound(wiring, is_included) and @is_growing(wiring, is_included, root, parent)
-      invariant @is_reached[root] and @has_reached_all(old @is_reached)
+      invariant @is_reached[root] and @only_adds_tree(old self, root)
       invariant every done in 0..at {
         if is_included[wiring.network.out_edges(parent)[done]] { @is_reached[neighbors[done]] }
       }
@@ -167,6 +189,30 @@ pub spec fn Forest.is_forest_of(self, edges: [Edge]) -> Bool {
     and (every node, place in @places {
       if place.link is none { @roots.has(node) }
     })
+}
+
+// It's a forest of included edges, and no included edge could join two of its trees.
+internal spec fn Forest.spans(self, edges: [Edge], is_included: [Bool]) -> Bool {
+  is_included.size == edges.size
+    and @is_forest_of(edges)
+    and (every number in @edges { is_included[number] })
+    and every number, edge in edges {
+      if is_included[number] { @connects(edge.a, edge.b) }
+    }
+}
+
+// A tree's root is the first of `named` that it holds, or else its lowest node.
+pub spec fn Forest.is_rooted_at(self, named: [Int]) -> Bool {
+  (every at, node in named {
+    0 <= node < @places.size and named[..at + 1].has(@places[node].root)
+  }) and every node, place in @places { place.root <= node or named.has(place.root) }
+}
+
+// Whether a path of included edges leads from one node to the other.
+pub spec fn are_joined(edges: [Edge], is_included: [Bool], one: Int, other: Int) -> Bool {
+  is_included.size == edges.size and any route: Route {
+    route.is_path(edges, one, other) and every number in route.edges { is_included[number] }
+  }
 }
 
 // Whether two nodes are in the same tree.

@@ -1,7 +1,10 @@
 // A graph whose edges, rules and roots have been checked.
 
-import ./forest { Forest, Loop, has_no_loop }
-import ./merged { Merged }
+import ./forest {
+  Forest, Loop, are_joined, has_no_loop, path_closes, route_is_path, roots_are_sound,
+  trees_are_pieces,
+}
+import ./merged { Merged, weight_around }
 import ./wiring { Edge, Wiring }
 
 // Why a graph was refused. `unknown_node` and `weight_too_low` hold an edge's number.
@@ -38,6 +41,8 @@ pub type Graph {
   internal readonly merged: Frozen<Merged>,
 }
   claim @merged.edges == @wiring.edges
+  claim @pieces.places.size == @wiring.node_count
+    and @pieces.spans(@wiring.edges, allowed(@wiring.edges))
 
 // Checks a graph whose nodes are numbered from 0. A piece's root is the one of `roots` that it
 // holds, or else its lowest node. The choice of roots has no effect on which edges are picked.
@@ -47,6 +52,12 @@ pub fn Graph.new(node_count: Size, edges: [Edge], roots: [Int] = []) -> Graph fa
   }
 
   claim if succeeds { has_no_required_loop(edges) }
+  claim if succeeds {
+    result.pieces.is_rooted_at(roots) and every root in roots { result.roots().has(root) }
+  }
+
+  // A graph is only refused for a fault that it really has.
+  claim if fails problem { problem.is_true_of(node_count, edges, roots) }
 
   for number, edge in edges {
     if not (0 <= edge.a < node_count and 0 <= edge.b < node_count) { fail :unknown_node(number) }
@@ -56,7 +67,11 @@ pub fn Graph.new(node_count: Size, edges: [Edge], roots: [Int] = []) -> Graph fa
   wiring = Wiring.of(node_count, edges) else fail :too_large
   required = join_required(wiring)
   pieces = find_pieces(wiring, roots)
-  merged = Merged.of(wiring, required, pieces) catch e { fail :weights_too_high(e.node) }
+  merged = Merged.of(wiring, required, pieces) catch e {
+    proof weight_is_of_group(edges, required, e.node)
+    fail :weights_too_high(e.node)
+  }
+
   Graph { wiring: Frozen.of(wiring), pieces: Frozen.of(pieces), merged: Frozen.of(merged) }
 }
 
@@ -71,13 +86,20 @@ pub fn Graph.roots(self) -> [Size] { @pieces.roots }
 fn join_required(wiring: Wiring) -> Forest fails Problem {
   claim if succeeds { has_no_required_loop(wiring.edges) }
   claim if succeeds {
-    result.places.size == wiring.node_count and result.is_forest_of(wiring.edges)
+    result.places.size == wiring.node_count
+      and result.spans(wiring.edges, required_only(wiring.edges))
+  }
+
+  claim if fails problem {
+    problem is :required_loop(numbers) and is_required_loop(wiring.edges, numbers)
   }
 
   forest = Forest.grow(wiring, wiring.edges.map(edge => edge.rule == :required), [])
   for number, edge in wiring.edges {
     if edge.rule == :required and not forest.has_edge(number) {
       others = forest.path(edge.a, edge.b) else panic("an edge is only left out to avoid a loop")
+      proof route_is_path(forest, wiring.edges, edge.a, edge.b)
+      proof path_closes(forest.route(edge.a, edge.b), wiring.edges, number)
       fail :required_loop(others + [number])
     }
   }
@@ -94,18 +116,83 @@ fn join_required(wiring: Wiring) -> Forest fails Problem {
 }
 
 fn find_pieces(wiring: Wiring, roots: [Int]) -> Forest fails Problem {
+  claim if succeeds {
+    result.places.size == wiring.node_count and result.spans(wiring.edges, allowed(wiring.edges))
+  }
+
+  claim if succeeds {
+    result.is_rooted_at(roots) and every root in roots { result.roots.has(root) }
+  }
+
+  claim if fails problem { problem.is_true_of(wiring.node_count, wiring.edges, roots) }
+
   for root in roots {
     if not 0 <= root < wiring.node_count { fail :unknown_root(root) }
   }
 
   pieces = Forest.grow(wiring, wiring.edges.map(edge => edge.rule != :banned), roots)
+  proof roots_are_sound(pieces, wiring.edges)
   for root in roots {
     first = pieces.places[root].root
+    proof trees_are_pieces(pieces, wiring.edges, allowed(wiring.edges), first, root)
     if first != root { fail :roots_connected(first, root) }
   }
 
   pieces
 }
+
+proof fn weight_is_of_group(edges: [Edge], required: Forest, node: Size) {
+  require required.spans(edges, required_only(edges)), node < required.places.size
+
+  claim weight_around(edges, required, node) == weight_of_group(edges, node)
+
+  prove every other in 0..required.places.size {
+    required.connects(other, node) == are_joined(edges, required_only(edges), other, node)
+  } by {
+    trees_are_pieces(required, edges, required_only(edges), other, node)
+  }
+}
+
+// The claims are written in terms of these definitions, which are never compiled.
+
+pub spec fn Problem.is_true_of(self, node_count: Size, edges: [Edge], roots: [Int]) -> Bool {
+  match self {
+    :too_large => node_count > 1 << 30 or edges.size > 1 << 30
+    :unknown_node(at) =>
+      at < edges.size and not (0 <= edges[at].a < node_count and 0 <= edges[at].b < node_count)
+    :weight_too_low(at) => at < edges.size and edges[at].weight < 1
+    :weights_too_high(node) => node < node_count and weight_of_group(edges, node) >= 1 << 63
+    :required_loop(numbers) => is_required_loop(edges, numbers)
+    :unknown_root(root) => roots.has(root) and not 0 <= root < node_count
+    :roots_connected(one, other) => one != other
+      and roots.has(one)
+      and roots.has(other)
+      and are_joined(edges, allowed(edges), one, other)
+  }
+}
+
+// These edges are all required, and form a loop in this order.
+pub spec fn is_required_loop(edges: [Edge], numbers: [Size]) -> Bool {
+  any ring: Loop {
+    ring.edges == numbers
+      and ring.is_in(edges)
+      and every number in ring.edges { edges[number].rule == :required }
+  }
+}
+
+// The total weight of the optional edges that leave this node and those that required edges join
+// to it.
+pub spec fn weight_of_group(edges: [Edge], node: Int) -> Int {
+  edges.sum(edge => {
+    has_a = are_joined(edges, required_only(edges), edge.a, node)
+    has_b = are_joined(edges, required_only(edges), edge.b, node)
+    if edge.rule == :optional and has_a != has_b { edge.weight } else { 0 }
+  })
+}
+
+pub spec fn required_only(edges: [Edge]) -> [Bool] { edges.map(edge => edge.rule == :required) }
+
+pub spec fn allowed(edges: [Edge]) -> [Bool] { edges.map(edge => edge.rule != :banned) }
 
 // Every loop has an edge that isn't required.
 pub spec fn has_no_required_loop(edges: [Edge]) -> Bool {

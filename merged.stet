@@ -2,7 +2,7 @@
 // only the optional edges between different groups remain. Its spanning forests correspond one to
 // one with the allowed forests of the whole graph, and have proportional weights.
 
-import ./exits { Exit, ExitTable, are_grouped, total_weight }
+import ./exits { Exit, ExitTable, are_grouped, leaves, total_weight }
 import ./forest { Forest, roots_are_sound }
 import ./wiring { Edge, Wiring }
 
@@ -26,9 +26,21 @@ internal fn Merged.of(wiring: Wiring, required: Forest, pieces: Forest) -> Merge
   proved require required.places.size == wiring.node_count and required.is_forest_of(wiring.edges)
 
   claim if succeeds { result.edges == wiring.edges }
+  claim if fails heavy {
+    heavy.node < wiring.node_count
+      and weight_around(wiring.edges, required, heavy.node) > Int.max_value()
+  }
 
   group_of = number_groups(required, proof_only(wiring.edges))
   table = ExitTable.of(wiring.edges, group_of, required.roots.size) catch e {
+    proof roots_are_sound(required, wiring.edges)
+    prove every edge in wiring.edges {
+      leaves(edge, group_of, e.group)
+        == (edge.rule == :optional
+          and required.connects(edge.a, required.roots[e.group])
+            != required.connects(edge.b, required.roots[e.group]))
+    }
+
     fail TooHeavy { node: required.roots[e.group] }
   }
 
@@ -89,4 +101,12 @@ internal fn Merged.exits_of(self, group: Size) -> [Exit] { @table.exits_of(group
 
 internal spec fn is_optional(edges: [Edge], number: Int) -> Bool {
   0 <= number < edges.size and edges[number].rule == :optional
+}
+
+// The total weight of the optional edges that have just one end in the node's tree.
+internal spec fn weight_around(edges: [Edge], required: Forest, node: Int) -> Int {
+  edges.sum(edge => {
+    is_exit = required.connects(edge.a, node) != required.connects(edge.b, node)
+    if edge.rule == :optional and is_exit { edge.weight } else { 0 }
+  })
 }

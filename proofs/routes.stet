@@ -81,3 +81,56 @@ proof fn can_end_with(rest: Route, edges: [Edge], from: Int, to: Int, node: Int,
 
   prove not rest.edges.has(number)
 }
+
+// The trees of a grown forest are just the pieces that its edges were chosen from.
+internal proof fn trees_are_pieces(
+  forest: Forest,
+  edges: [Edge],
+  is_included: [Bool],
+  one: Size,
+  other: Size,
+) {
+  require forest.spans(edges, is_included), one < forest.places.size, other < forest.places.size
+
+  claim forest.connects(one, other) == are_joined(edges, is_included, one, other)
+
+  if forest.connects(one, other) {
+    route_is_path(forest, edges, one, other)
+  } else {
+    prove every route: Route {
+      if route.is_path(edges, one, other) {
+        any number in route.edges { not is_included[number] }
+      }
+    } by {
+      stays_in_tree(forest, edges, is_included, route, one, other, route.edges.size)
+    }
+  }
+}
+
+proof fn stays_in_tree(
+  forest: Forest,
+  edges: [Edge],
+  is_included: [Bool],
+  route: Route,
+  from: Size,
+  to: Size,
+  steps: Int,
+) {
+  require forest.spans(edges, is_included), route.is_path(edges, from, to)
+  require from < forest.places.size, 0 <= steps <= route.edges.size
+
+  claim forest.connects(from, route.nodes[steps])
+    or any number in route.edges { not is_included[number] }
+
+  if steps > 0 {
+    stays_in_tree(forest, edges, is_included, route, from, to, steps - 1)
+  }
+}
+
+// A path and one more edge between its ends are a loop.
+internal proof fn path_closes(route: Route, edges: [Edge], number: Size) {
+  require number < edges.size, route.is_path(edges, edges[number].a, edges[number].b)
+  require not route.edges.has(number)
+
+  claim Loop { nodes: route.nodes, edges: route.edges + [number] }.is_in(edges)
+}

@@ -55,8 +55,16 @@ spec fn Search.is_in_tree(self, node: Int, root: Int) -> Bool {
   0 <= node < @places.size and @is_reached[node] and @places[node].root == root
 }
 
-spec fn Search.has_reached_all(self, nodes: [Bool]) -> Bool {
-  nodes.size == @is_reached.size and every node in 0..nodes.size {
-    if nodes[node] { @is_reached[node] }
-  }
+// Each node has either stayed as it was, or been reached for the first time by root's tree.
+spec fn Search.only_adds_tree(self, before: Search, root: Int) -> Bool {
+  before.is_reached.size == @is_reached.size
+    and before.places.size == @is_reached.size
+    and @places.size == @is_reached.size
+    and every node, place in @places {
+      if before.is_reached[node] == @is_reached[node] {
+        place == before.places[node]
+      } else {
+        @is_in_tree(node, root)
+      }
+    }
 }
