@@ -147,6 +147,10 @@ fn Draft.add(edit self, group: Size, target: Size, edge: u32, weight: Int) {
 internal fn ExitTable.group_count(self) -> Size { @offsets.size - 1 }
 
 internal fn ExitTable.exits_of(self, group: Size) -> [Exit] {
+  require group < @offsets.size - 1
+
+  claim never panics
+
   @exits[@offsets[group]..@offsets[group + 1]]
 }
 

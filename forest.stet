@@ -26,6 +26,8 @@ internal fn Forest.grow(wiring: Wiring, is_included: [Bool], roots: [Int]) -> Fo
   require is_included.size == wiring.edges.size
   proved require every root in roots { 0 <= root < wiring.node_count }
 
+  claim never panics
+  claim terminates
   claim result.places.size == wiring.node_count and result.spans(wiring.edges, is_included)
   claim result.is_rooted_at(roots)
 
@@ -125,7 +127,10 @@ type Search { places: List<Place>, is_reached: List<Bool>, is_used: List<Bool>, 
 // Adds the tree of all that can be reached from root, unless root is in a tree already.
 fn Search.add_tree(edit self, wiring: Wiring, is_included: [Bool], root: Size) {
   proved require @is_sound(wiring, is_included) and @is_closed(wiring, is_included)
+  proved require root < wiring.node_count
 
+  claim never panics
+  claim terminates
   claim @is_sound(wiring, is_included) and @is_closed(wiring, is_included)
   claim @is_reached[root] and @only_adds_tree(old self, root)
 
@@ -135,11 +140,14 @@ fn Search.add_tree(edit self, wiring: Wiring, is_included: [Bool], root: Size) {
   while @queue.pop_front() is some(parent) {
     invariant @is_sound(wiring, is_included) and @is_growing(wiring, is_included, root, none)
     invariant @is_reached[root] and @only_adds_tree(old self, root)
+    decreases @queue.size + @is_reached.count(is_reached => not is_reached)
 
+    spec left = @queue.size + @is_reached.count(is_reached => not is_reached)
     neighbors = wiring.network.successors(parent)
     for at, edge in wiring.network.out_edges(parent) {
       invariant @is_sound(wiring, is_included) and @is_growing(wiring, is_included, root, parent)
       invariant @is_reached[root] and @only_adds_tree(old self, root)
+      invariant @queue.size + @is_reached.count(is_reached => not is_reached) == left
       invariant every done in 0..at {
         if is_included[wiring.network.out_edges(parent)[done]] { @is_reached[neighbors[done]] }
       }

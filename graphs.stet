@@ -2,7 +2,7 @@
 
 import ./forest {
   Forest, Loop, are_joined, has_no_loop, path_closes, route_is_path, roots_are_sound,
-  trees_are_pieces,
+  trees_are_pieces, trees_nest,
 }
 import ./merged { Merged, weight_around }
 import ./wiring { Edge, Wiring }
@@ -56,7 +56,9 @@ pub fn Graph.new(node_count: Size, edges: [Edge], roots: [Int] = []) -> Graph fa
     result.pieces.is_rooted_at(roots) and every root in roots { result.roots().has(root) }
   }
 
-  // A graph is only refused for a fault that it really has.
+  // A graph is only refused for a fault that it really has, so any other is accepted.
+  claim never panics
+  claim terminates
   claim if fails problem { problem.is_true_of(node_count, edges, roots) }
 
   for number, edge in edges {
@@ -67,6 +69,7 @@ pub fn Graph.new(node_count: Size, edges: [Edge], roots: [Int] = []) -> Graph fa
   wiring = Wiring.of(node_count, edges) else fail :too_large
   required = join_required(wiring)
   pieces = find_pieces(wiring, roots)
+  proof trees_nest(required, pieces, edges)
   merged = Merged.of(wiring, required, pieces) catch e {
     proof weight_is_of_group(edges, required, e.node)
     fail :weights_too_high(e.node)
@@ -84,6 +87,7 @@ pub fn Graph.roots(self) -> [Size] { @pieces.roots }
 
 // Returns the forest that the required edges make by themselves.
 fn join_required(wiring: Wiring) -> Forest fails Problem {
+  claim never panics
   claim if succeeds { has_no_required_loop(wiring.edges) }
   claim if succeeds {
     result.places.size == wiring.node_count
@@ -116,6 +120,7 @@ fn join_required(wiring: Wiring) -> Forest fails Problem {
 }
 
 fn find_pieces(wiring: Wiring, roots: [Int]) -> Forest fails Problem {
+  claim never panics
   claim if succeeds {
     result.places.size == wiring.node_count and result.spans(wiring.edges, allowed(wiring.edges))
   }

@@ -16,6 +16,7 @@ internal type Merged {
   internal readonly edges: ProofOnly<List<Edge>>,
 }
   claim are_grouped(@edges, @group_of, @table.group_count()) and @table.lists(@edges, @group_of)
+  claim every anchor in @anchors { anchor < @table.group_count() }
 
 // The weights of the edges that leave this node's group add up to more than an Int holds.
 internal data TooHeavy { node: Size }
@@ -24,7 +25,10 @@ internal data TooHeavy { node: Size }
 internal fn Merged.of(wiring: Wiring, required: Forest, pieces: Forest) -> Merged fails TooHeavy {
   proved require every edge in wiring.edges { edge.weight >= 1 }
   proved require required.places.size == wiring.node_count and required.is_forest_of(wiring.edges)
+  proved require required.is_inside(pieces)
 
+  claim never panics
+  claim if succeeds { result.has_groups(required) and result.has_anchors(pieces) }
   claim if succeeds { result.edges == wiring.edges }
   claim if fails heavy {
     heavy.node < wiring.node_count
@@ -82,9 +86,29 @@ fn number_groups(required: Forest, edges: ProofOnly<List<Edge>>) -> List<Size> {
 // Any anchors would give the same chances. Walks spend most of their time at heavy groups, so those
 // are found soonest.
 fn heaviest_groups(pieces: Forest, group_of: [Size], table: ExitTable) -> List<Size> {
+  proved require group_of.size == pieces.places.size and group_of.size <= 1 << 30
+  proved require every group in group_of { group < table.group_count() }
+  proved require every one, group in group_of {
+    every other in 0..group_of.size {
+      if group_of[other] == group { pieces.connects(one, other) }
+    }
+  }
+
+  claim never panics
+  claim every anchor in result { anchor < table.group_count() }
+  claim is_one_per_piece(result, group_of, pieces)
+
   // A tie goes to the lowest node, so that the choice of roots can't change a walk.
   var heaviest_by_root = Map<Size, Size>()
   for node, place in pieces.places {
+    invariant heaviest_by_root.size <= node
+    invariant every done in 0..node { heaviest_by_root.has(pieces.places[done].root) }
+    invariant every root, best in heaviest_by_root {
+      any member in 0..node {
+        group_of[member] == best and pieces.places[member].root == root
+      }
+    }
+
     group = group_of[node]
     edit heaviest = heaviest_by_root.get_or_insert(place.root, group)
     if total_weight(table.exits_of(group)) > total_weight(table.exits_of(heaviest)) {
@@ -109,4 +133,29 @@ internal spec fn weight_around(edges: [Edge], required: Forest, node: Int) -> In
     is_exit = required.connects(edge.a, node) != required.connects(edge.b, node)
     if edge.rule == :optional and is_exit { edge.weight } else { 0 }
   })
+}
+
+// The groups are the trees of the required edges.
+internal spec fn Merged.has_groups(self, required: Forest) -> Bool {
+  @group_of.size == required.places.size
+    and @table.group_count() == required.roots.size
+    and every node, group in @group_of { required.roots[group] == required.places[node].root }
+}
+
+internal spec fn Merged.has_anchors(self, pieces: Forest) -> Bool {
+  is_one_per_piece(@anchors, @group_of, pieces)
+}
+
+spec fn is_one_per_piece(anchors: [Size], group_of: [Size], pieces: Forest) -> Bool {
+  group_of.size == pieces.places.size
+    and (every node in 0..group_of.size {
+      any other, group in group_of { anchors.has(group) and pieces.connects(node, other) }
+    })
+    and every one, first in group_of {
+      every other, second in group_of {
+        if anchors.has(first) and anchors.has(second) and pieces.connects(one, other) {
+          first == second
+        }
+      }
+    }
 }

@@ -96,6 +96,35 @@ proof fn root_is_listed(forest: Forest, edges: [Edge], node: Size) {
   if forest.places[node].link is some(link) { root_is_listed(forest, edges, link.parent) }
 }
 
+// If one forest connects the ends of each of another's edges, it connects all that the other does.
+internal proof fn trees_nest(inner: Forest, outer: Forest, edges: [Edge]) {
+  require inner.is_forest_of(edges), inner.places.size == outer.places.size
+  require every number in inner.edges { outer.connects(edges[number].a, edges[number].b) }
+
+  claim inner.is_inside(outer)
+
+  prove every node, place in inner.places { outer.connects(node, place.root) } by {
+    reaches_root(inner, outer, edges, node)
+  }
+}
+
+internal spec fn Forest.is_inside(self, outer: Forest) -> Bool {
+  @places.size == outer.places.size
+    and every node, place in @places { outer.connects(node, place.root) }
+}
+
+proof fn reaches_root(inner: Forest, outer: Forest, edges: [Edge], node: Size) {
+  require inner.is_forest_of(edges),
+    inner.places.size == outer.places.size,
+    node < inner.places.size
+  require every number in inner.edges { outer.connects(edges[number].a, edges[number].b) }
+  decreases inner.places[node].depth
+
+  claim outer.connects(node, inner.places[node].root)
+
+  if inner.places[node].link is some(link) { reaches_root(inner, outer, edges, link.parent) }
+}
+
 // Each tree has one fewer edge than it has nodes.
 pub proof fn has_one_fewer_edge(forest: Forest, edges: [Edge], root: Size) {
   require forest.is_forest_of(edges), forest.roots.has(root)

@@ -8,6 +8,7 @@ spec fn Search.is_sound(self, wiring: Wiring, is_included: [Bool]) -> Bool {
     and @is_reached.size == wiring.node_count
     and @is_used.size == wiring.edges.size
     and is_included.size == wiring.edges.size
+    and (every place in @places { place.depth <= @is_reached.count(is_reached => is_reached) })
     and (every node in 0..@places.size { is_placed(wiring.edges, @places, node) })
     and (every node, place in @places {
       if place.link is some(link) {
