@@ -22,7 +22,7 @@ internal fn ExitTable.of(edges: [Edge], group_of: [Size], group_count: Size) -> 
 
   claim never panics
   claim if succeeds {
-    result.group_count() == group_count and result.lists(edges, group_of)
+    result.size() == group_count and result.lists(edges, group_of)
   }
 
   claim if fails heavy {
@@ -147,10 +147,6 @@ fn Draft.add(edit self, group: Size, target: Size, edge: u32, weight: Int) {
 internal fn ExitTable.group_count(self) -> Size { @offsets.size - 1 }
 
 internal fn ExitTable.exits_of(self, group: Size) -> [Exit] {
-  require group < @offsets.size - 1
-
-  claim never panics
-
   @exits[@offsets[group]..@offsets[group + 1]]
 }
 
@@ -198,8 +194,13 @@ internal spec fn crosses(edges: [Edge], group_of: [Size], number: Int, from: Int
   leaves(edge, group_of, from) and leaves(edge, group_of, to) and from != to
 }
 
+// The number of groups.
+internal spec fn ExitTable.size(self) -> Int { @offsets.size - 1 }
+
 internal spec fn ExitTable.lists(self, edges: [Edge], group_of: [Size]) -> Bool {
-  every group in 0..@group_count() { are_exits(@exits_of(group), edges, group_of, group) }
+  every group in 0..@size() {
+    are_exits(@exits[@offsets[group]..@offsets[group + 1]], edges, group_of, group)
+  }
 }
 
 // The edges that leave the group share out the numbers below their total weight, in the order of

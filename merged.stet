@@ -15,8 +15,8 @@ internal type Merged {
   // The edges of the whole graph.
   internal readonly edges: ProofOnly<List<Edge>>,
 }
-  claim are_grouped(@edges, @group_of, @table.group_count()) and @table.lists(@edges, @group_of)
-  claim every anchor in @anchors { anchor < @table.group_count() }
+  claim are_grouped(@edges, @group_of, @table.size()) and @table.lists(@edges, @group_of)
+  claim every anchor in @anchors { anchor < @table.size() }
 
 // The weights of the edges that leave this node's group add up to more than an Int holds.
 internal data TooHeavy { node: Size }
@@ -87,7 +87,7 @@ fn number_groups(required: Forest, edges: ProofOnly<List<Edge>>) -> List<Size> {
 // are found soonest.
 fn heaviest_groups(pieces: Forest, group_of: [Size], table: ExitTable) -> List<Size> {
   proved require group_of.size == pieces.places.size and group_of.size <= 1 << 30
-  proved require every group in group_of { group < table.group_count() }
+  proved require every group in group_of { group < table.size() }
   proved require every one, group in group_of {
     every other in 0..group_of.size {
       if group_of[other] == group { pieces.connects(one, other) }
@@ -95,7 +95,7 @@ fn heaviest_groups(pieces: Forest, group_of: [Size], table: ExitTable) -> List<S
   }
 
   claim never panics
-  claim every anchor in result { anchor < table.group_count() }
+  claim every anchor in result { anchor < table.size() }
   claim is_one_per_piece(result, group_of, pieces)
 
   // A tie goes to the lowest node, so that the choice of roots can't change a walk.
@@ -123,8 +123,21 @@ internal fn Merged.group_count(self) -> Size { @table.group_count() }
 
 internal fn Merged.exits_of(self, group: Size) -> [Exit] { @table.exits_of(group) }
 
-internal spec fn is_optional(edges: [Edge], number: Int) -> Bool {
-  0 <= number < edges.size and edges[number].rule == :optional
+// Whether the group is an anchor, or is at an end of one of the chosen edges.
+internal spec fn Merged.is_reached(self, chosen: [u32], group: Int) -> Bool {
+  (any anchor in @anchors { anchor == group }) or any number in chosen {
+    number < @edges.size and leaves(@edges[number], @group_of, group)
+  }
+}
+
+// Each chosen edge is optional, and joins one more group to those that were reached before it.
+internal spec fn Merged.grows_trees(self, chosen: [u32]) -> Bool {
+  every at, number in chosen {
+    number < @edges.size
+      and @edges[number].rule == :optional
+      and @is_reached(chosen[..at], @group_of[@edges[number].a])
+        != @is_reached(chosen[..at], @group_of[@edges[number].b])
+  }
 }
 
 // The total weight of the optional edges that have just one end in the node's tree.
@@ -138,7 +151,7 @@ internal spec fn weight_around(edges: [Edge], required: Forest, node: Int) -> In
 // The groups are the trees of the required edges.
 internal spec fn Merged.has_groups(self, required: Forest) -> Bool {
   @group_of.size == required.places.size
-    and @table.group_count() == required.roots.size
+    and @table.size() == required.roots.size
     and every node, group in @group_of { required.roots[group] == required.places[node].root }
 }
 

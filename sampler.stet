@@ -5,7 +5,7 @@ part proofs/pausing
 import ./forest { Forest }
 import ./graphs { Graph }
 import ./merged { Merged }
-import ./walker { Walker }
+import ./walker { Stage, Walker }
 
 // One sample in progress. All of its state is here, so a copy goes on just as the original would.
 pub type Sampler {
@@ -14,9 +14,10 @@ pub type Sampler {
   // The number that each step was given, or none if it needed none.
   history: ProofOnly<List<Int?>>,
 }
-  claim @walker.has_only_optional(@graph.wiring.edges)
+  claim @walker.is_sound(@graph.merged)
   // The state depends on the graph and the steps, and not on how calls divided them.
-  claim identical(replayed(@graph.merged, @history), some(@walker))
+  claim is_possible(@graph.merged, @history)
+    and @walker.stage() == replayed(@graph.merged, @history)
 
 // The caller was asked for a number from 0 to `limit - 1`, and gave another.
 pub data BadNumber { number: Int, limit: Int }
@@ -44,7 +45,7 @@ pub fn Sampler.run<E>(edit self, budget: Size, below: fn(Int) -> Int fails E) ->
   claim if succeeds and result is some(forest) { @graph.is_spanned_by(forest) }
 
   @advance(budget, below)
-  if @is_done() { @forest() } else { none }
+  if @is_done() { forest_of(@graph, @walker.chosen) } else { none }
 }
 
 pub fn Sampler.is_done(self) -> Bool { @walker.is_done() }
@@ -65,22 +66,24 @@ fn Sampler.step<E>(edit self, below: fn(Int) -> Int fails E) {
     @walker.move(@graph.merged, number)
     @history = proof_only(@history + [some(number)])
   } else {
-    @walker.attach()
+    @walker.attach(proof_only(@graph.merged))
     @history = proof_only(@history + [none])
   }
 }
 
-fn Sampler.forest(self) -> Forest {
-  claim @graph.is_spanned_by(result)
+fn forest_of(graph: Graph, chosen: [u32]) -> Forest {
+  proved require graph.merged.grows_trees(chosen)
 
-  var is_included = @graph.edges().map(edge => edge.rule == :required)
-  for edge in @walker.chosen { is_included[edge] = true }
-  forest = Forest.grow(@graph.wiring, is_included, @graph.roots())
+  claim graph.is_spanned_by(result)
+
+  var is_included = graph.edges().map(edge => edge.rule == :required)
+  for edge in chosen { is_included[edge] = true }
+  forest = Forest.grow(graph.wiring, is_included, graph.roots())
 
   // That the walks join each piece without a loop isn't proved, so it's checked here.
   if forest.edges.size != is_included.count(it => it) { panic("the chosen edges form a loop") }
-  if forest.roots != @graph.roots() { panic("a root was lost") }
-  for number, edge in @graph.edges() {
+  if forest.roots != graph.roots() { panic("a root was lost") }
+  for number, edge in graph.edges() {
     if edge.rule == :required and not forest.has_edge(number) { panic("a required edge was lost") }
     if edge.rule != :banned and forest.places[edge.a].root != forest.places[edge.b].root {
       panic("a piece wasn't joined")

@@ -8,8 +8,10 @@
 // independent of the forest. That's why giving up at a budget favors no forest, so don't add a step
 // that depends on how many walks there were.
 
-import ./exits { pick, total_weight }
-import ./merged { Merged, is_optional }
+part proofs/wilson
+
+import ./exits { crosses, leaves, pick, total_weight, weight_out }
+import ./merged { Merged }
 import ./wiring { Edge }
 
 internal type Walker {
@@ -29,8 +31,16 @@ internal data Move { from: u32, edge: u32 }
 data Mark { is_attached: Bool = false, path_index: u32 = 0 }
 
 internal fn Walker.new(merged: Merged) -> Walker {
+  claim never panics
+  claim result.is_sound(merged) and result.stage() == Stage { at: 0, path: [], chosen: [] }
+
   var marks = List.filled(merged.group_count(), Mark {})
-  for anchor in merged.anchors { marks[anchor].is_attached = true }
+  for at, anchor in merged.anchors {
+    invariant every group, mark in marks { mark.is_attached == merged.anchors[..at].has(group) }
+
+    marks[anchor].is_attached = true
+  }
+
   Walker { at: 0, path: [], chosen: [], marks }
 }
 
@@ -38,11 +48,25 @@ internal fn Walker.is_done(self) -> Bool { @at == @marks.size }
 
 // If the next step is a random move, returns the limit that its number has to be below.
 internal fn Walker.limit(self, merged: Merged) -> Int? {
+  proved require @is_sound(merged) and @at < @marks.size
+
+  claim never panics
+  claim (result is not none) == @stage().needs_number(merged)
+  claim if result is some(limit) { limit == @stage().limit(merged) }
+
   if @marks[@at].is_attached { none } else { total_weight(merged.exits_of(@at)) }
 }
 
 // Leaves by the exit that the number picks, and erases the loop if that returns to the path.
 internal fn Walker.move(edit self, merged: Merged, number: Int) {
+  proved require @is_sound(merged) and @at < @marks.size and @stage().needs_number(merged)
+  proved require 0 <= number < @stage().limit(merged)
+
+  claim never panics
+  claim @is_sound(merged) and @stage() == (old self).stage().moved(merged, number)
+
+  spec before = self
+  proof pigeonhole_in_range(@path, move => Int(move.from), 0, @marks.size)
   exit = pick(merged.exits_of(@at), number)
   @marks[@at].path_index = u32(@path.size)
   @path.push(Move { from: u32(@at), edge: exit.edge })
@@ -50,10 +74,18 @@ internal fn Walker.move(edit self, merged: Merged, number: Int) {
 
   index = @marks[@at].path_index
   if @path.get(index)?.from == exit.target { @path.truncate(index) }
+  spec taken = Move { from: u32(before.at), edge: exit.edge }
+  proof weight_is_share(merged.edges, merged.group_of, before.at, exit.edge, number)
+  prove @path == without_loop(before.path + [taken], @at)
 }
 
 // Attaches the path's last move, or with no path left, goes on to the next group.
-internal fn Walker.attach(edit self) {
+internal fn Walker.attach(edit self, merged: ProofOnly<Merged>) {
+  proved require @is_sound(merged) and @at < @marks.size and not @stage().needs_number(merged)
+
+  claim never panics
+  claim @is_sound(merged) and @stage() == (old self).stage().attached()
+
   if @path.pop() is some(last) {
     @marks[last.from].is_attached = true
     @chosen.push(last.edge)
@@ -61,9 +93,4 @@ internal fn Walker.attach(edit self) {
   } else {
     @at += 1
   }
-}
-
-internal spec fn Walker.has_only_optional(self, edges: [Edge]) -> Bool {
-  (every move in @path { is_optional(edges, move.edge) })
-    and every edge in @chosen { is_optional(edges, edge) }
 }

@@ -15,25 +15,31 @@ pub spec fn Loop.is_in(self, edges: [Edge]) -> Bool {
     }
 }
 
+pub spec fn Forest.holds(self, number: Int) -> Bool {
+  any used in @edges { used == number }
+}
+
 // No loop is made of a forest's edges alone.
 pub proof fn has_no_loop(forest: Forest, edges: [Edge], ring: Loop) {
   require forest.is_forest_of(edges), ring.is_in(edges)
 
-  claim any number in ring.edges { not forest.edges.has(number) }
+  claim any number in ring.edges { not forest.holds(number) }
 
   // Both of the edges at the loop's deepest node would have to be that node's one link.
+  prove every number in ring.edges { 0 <= number < edges.size }
+
   spec size = ring.nodes.size
   spec depths = ring.nodes.map(node => Int(forest.places[node].depth))
   spec at = position_of_largest(depths)
   spec before = if at == 0 { size - 1 } else { at - 1 }
   spec after = if at + 1 == size { 0 } else { at + 1 }
   prove depths[before] <= depths[at] and depths[after] <= depths[at]
-  prove if forest.edges.has(ring.edges[at]) {
+  prove if forest.holds(ring.edges[at]) {
     links_by(forest.places, ring.nodes[at], ring.edges[at]) and at != after
   }
 
   // The edge that arrives there is a different one, so the two can't both be used.
-  prove if forest.edges.has(ring.edges[before]) {
+  prove if forest.holds(ring.edges[before]) {
     links_by(forest.places, ring.nodes[at], ring.edges[before])
   }
 }

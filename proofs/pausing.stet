@@ -9,8 +9,8 @@ pub proof fn pausing_changes_nothing(one: Sampler, other: Sampler, numbers: [Int
   require numbers_in(one.history).is_prefix_of(numbers),
     numbers_in(other.history).is_prefix_of(numbers)
 
-  claim identical(one.walker, other.walker)
-  claim one.forest() == other.forest()
+  claim one.walker.stage() == other.walker.stage()
+  claim forest_of(one.graph, one.walker.chosen) == forest_of(other.graph, other.walker.chosen)
 
   spec common = min(one.history.size, other.history.size)
   histories_agree(one.graph.merged, one.history, other.history, numbers, common)
@@ -21,7 +21,7 @@ pub proof fn pausing_changes_nothing(one: Sampler, other: Sampler, numbers: [Int
 }
 
 proof fn histories_agree(merged: Merged, one: [Int?], other: [Int?], numbers: [Int], steps: Int) {
-  require replayed(merged, one) is not none, replayed(merged, other) is not none
+  require is_possible(merged, one), is_possible(merged, other)
   require numbers_in(one).is_prefix_of(numbers), numbers_in(other).is_prefix_of(numbers)
   require 0 <= steps <= one.size, steps <= other.size
 
@@ -35,9 +35,9 @@ proof fn histories_agree(merged: Merged, one: [Int?], other: [Int?], numbers: [I
 }
 
 proof fn starts_are_valid(merged: Merged, history: [Int?], steps: Int) {
-  require replayed(merged, history) is not none, 0 <= steps <= history.size
+  require is_possible(merged, history), 0 <= steps <= history.size
 
-  claim replayed(merged, history[..steps]) is not none
+  claim is_possible(merged, history[..steps])
   claim numbers_in(history[..steps]).is_prefix_of(numbers_in(history))
 
   if steps < history.size { starts_are_valid(merged, history[..history.size - 1], steps) }
@@ -49,20 +49,27 @@ spec fn numbers_in(history: [Int?]) -> [Int] {
   if history[history.size - 1] is some(number) { earlier + [number] } else { earlier }
 }
 
-// The walker after these steps, or none if it couldn't have taken them.
-spec fn replayed(merged: Merged, history: [Int?]) -> Walker? {
-  if history.size == 0 { return started(merged) }
-  before = try replayed(merged, history[..history.size - 1])
-  if before.is_done() { return none }
-  stepped(merged, before, history[history.size - 1])
+// Whether each step came before the end, and had a number in range if and only if it needed one.
+spec fn is_possible(merged: Merged, history: [Int?]) -> Bool {
+  if history.size == 0 { return true }
+  earlier = history[..history.size - 1]
+  before = replayed(merged, earlier)
+  is_possible(merged, earlier)
+    and before.at < merged.table.size()
+    and if history[earlier.size] is some(number) {
+      before.needs_number(merged) and 0 <= number < before.limit(merged)
+    } else {
+      not before.needs_number(merged)
+    }
 }
 
-// These two are ordinary functions, so that the proof is about the real steps.
-fn started(merged: Merged) -> Walker? { Walker.new(merged) }
-
-fn stepped(merged: Merged, before: Walker, given: Int?) -> Walker? {
-  if (given is none) != (before.limit(merged) is none) { return none }
-  var after = copy before
-  if given is some(number) { after.move(merged, number) } else { after.attach() }
-  after
+// Where the plain algorithm is after these steps.
+spec fn replayed(merged: Merged, history: [Int?]) -> Stage {
+  if history.size == 0 { return Stage { at: 0, path: [], chosen: [] } }
+  before = replayed(merged, history[..history.size - 1])
+  if history[history.size - 1] is some(number) {
+    before.moved(merged, number)
+  } else {
+    before.attached()
+  }
 }
