@@ -1,7 +1,10 @@
 // A graph whose edges, rules and roots have been checked.
 
+part proofs/joining
+
+import ./exits { leaves, weight_out }
 import ./forest {
-  Forest, Loop, are_joined, has_no_loop, path_closes, route_is_path, roots_are_sound,
+  is_connected, Forest, Loop, are_joined, has_no_loop, path_closes, route_is_path, roots_are_sound,
   trees_are_pieces, trees_nest,
 }
 import ./merged { Merged, weight_around }
@@ -39,7 +42,12 @@ pub type Graph {
   // A tree for each connected piece. Every sampled forest has the same roots as this one.
   internal readonly pieces: Frozen<Forest>,
   internal readonly merged: Frozen<Merged>,
+  // The forest that the required edges make by themselves.
+  required: ProofOnly<Forest>,
 }
+  claim @required.places.size == @wiring.node_count
+    and is_made_of_required(@required, @wiring.edges)
+  claim @merged.has_groups(@required) and @merged.has_anchors(@pieces)
   claim @merged.edges == @wiring.edges
   claim @pieces.places.size == @wiring.node_count
     and @pieces.spans(@wiring.edges, allowed(@wiring.edges))
@@ -75,7 +83,12 @@ pub fn Graph.new(node_count: Size, edges: [Edge], roots: [Int] = []) -> Graph fa
     fail :weights_too_high(e.node)
   }
 
-  Graph { wiring: Frozen.of(wiring), pieces: Frozen.of(pieces), merged: Frozen.of(merged) }
+  Graph {
+    wiring: Frozen.of(wiring),
+    pieces: Frozen.of(pieces),
+    merged: Frozen.of(merged),
+    required: proof_only(required),
+  }
 }
 
 pub fn Graph.node_count(self) -> Size { @wiring.node_count }
@@ -90,8 +103,7 @@ fn join_required(wiring: Wiring) -> Forest fails Problem {
   claim never panics
   claim if succeeds { has_no_required_loop(wiring.edges) }
   claim if succeeds {
-    result.places.size == wiring.node_count
-      and result.spans(wiring.edges, required_only(wiring.edges))
+    result.places.size == wiring.node_count and is_made_of_required(result, wiring.edges)
   }
 
   claim if fails problem {
@@ -193,6 +205,12 @@ pub spec fn weight_of_group(edges: [Edge], node: Int) -> Int {
     has_b = are_joined(edges, required_only(edges), edge.b, node)
     if edge.rule == :optional and has_a != has_b { edge.weight } else { 0 }
   })
+}
+
+spec fn is_made_of_required(forest: Forest, edges: [Edge]) -> Bool {
+  forest.spans(edges, required_only(edges)) and every number, edge in edges {
+    if edge.rule == :required { forest.edges.has(number) }
+  }
 }
 
 pub spec fn required_only(edges: [Edge]) -> [Bool] { edges.map(edge => edge.rule == :required) }

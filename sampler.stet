@@ -2,8 +2,8 @@
 
 part proofs/pausing
 
-import ./forest { Forest }
-import ./graphs { Graph }
+import ./forest { Forest, keeps_roots }
+import ./graphs { Graph, are_kept, has_a_way_out, walks_span }
 import ./merged { Merged }
 import ./walker { Stage, Walker }
 
@@ -61,6 +61,7 @@ fn Sampler.step<E>(edit self, below: fn(Int) -> Int fails E) {
   require not @is_done()
 
   if @walker.limit(@graph.merged) is some(limit) {
+    proof has_a_way_out(@graph, @walker.at)
     number = below(limit)
     if not 0 <= number < limit { fail BadNumber { number, limit } }
     @walker.move(@graph.merged, number)
@@ -72,23 +73,26 @@ fn Sampler.step<E>(edit self, below: fn(Int) -> Int fails E) {
 }
 
 fn forest_of(graph: Graph, chosen: [u32]) -> Forest {
-  proved require graph.merged.grows_trees(chosen)
+  proved require graph.is_joined_by(chosen)
 
+  claim never panics
+  claim terminates
   claim graph.is_spanned_by(result)
 
-  var is_included = graph.edges().map(edge => edge.rule == :required)
-  for edge in chosen { is_included[edge] = true }
-  forest = Forest.grow(graph.wiring, is_included, graph.roots())
-
-  // That the walks join each piece without a loop isn't proved, so it's checked here.
-  if forest.edges.size != is_included.count(it => it) { panic("the chosen edges form a loop") }
-  if forest.roots != graph.roots() { panic("a root was lost") }
-  for number, edge in graph.edges() {
-    if edge.rule == :required and not forest.has_edge(number) { panic("a required edge was lost") }
-    if edge.rule != :banned and forest.places[edge.a].root != forest.places[edge.b].root {
-      panic("a piece wasn't joined")
-    }
+  // The forest is the one that the walks made, so building it favors no edge.
+  claim every number, edge in graph.wiring.edges {
+    result.edges.has(number) == (edge.rule == :required or any other in chosen { other == number })
   }
 
+  var is_kept = graph.edges().map(edge => edge.rule == :required)
+  for at, edge in chosen {
+    invariant are_kept(is_kept, graph.wiring.edges, chosen[..at])
+
+    is_kept[edge] = true
+  }
+
+  forest = Forest.grow(graph.wiring, is_kept, graph.roots())
+  proof keeps_roots(forest, graph.pieces, graph.wiring.edges)
+  proof walks_span(graph, chosen, is_kept, forest)
   forest
 }

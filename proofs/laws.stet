@@ -131,6 +131,20 @@ proof fn reaches_root(inner: Forest, outer: Forest, edges: [Edge], node: Size) {
   if inner.places[node].link is some(link) { reaches_root(inner, outer, edges, link.parent) }
 }
 
+// A forest that's given the roots of one that it lies inside has each of them as a root.
+internal proof fn keeps_roots(inner: Forest, outer: Forest, edges: [Edge]) {
+  require inner.is_forest_of(edges),
+    outer.is_forest_of(edges),
+    inner.places.size == outer.places.size
+  require every number in inner.edges { outer.connects(edges[number].a, edges[number].b) }
+  require inner.is_rooted_at(outer.roots)
+
+  claim every root in outer.roots { inner.places[root].root == root }
+
+  trees_nest(inner, outer, edges)
+  roots_are_sound(outer, edges)
+}
+
 // Each tree has one fewer edge than it has nodes.
 pub proof fn has_one_fewer_edge(forest: Forest, edges: [Edge], root: Size) {
   require forest.is_forest_of(edges), forest.roots.has(root)
