@@ -27,7 +27,7 @@ pub BadNumber is Shown {
 }
 
 pub fn Sampler.new(graph: Graph) -> Sampler {
-  claim identical(result.graph, graph)
+  claim identical(result.graph, graph) and result.history == []
 
   Sampler { graph, walker: Walker.new(graph.merged), history: proof_only([]) }
 }
@@ -42,16 +42,41 @@ pub fn Sampler.run<E>(edit self, budget: Size, below: fn(Int) -> Int fails E) ->
     fails E | BadNumber {
   claim identical(@graph, old @graph)
   claim if succeeds { (result is not none) == @is_done() }
-  claim if succeeds and result is some(forest) { @graph.is_spanned_by(forest) }
+  claim if succeeds and result is some(forest) {
+    @graph.is_spanned_by(forest) and @has_made(forest)
+  }
+
+  // It takes exactly `budget` steps, unless it finishes or fails first.
+  claim (old @history).is_prefix_of(@history) and @history.size <= (old @history).size + budget
+  claim if succeeds and result is none { @history.size == (old @history).size + budget }
+
+  // The history gains just the numbers that were asked for and accepted, even if the call fails.
+  claim numbers_in(@history) == numbers_in(old @history) + ask.calls.filter_map(call => call.result)
 
   @advance(budget, below)
-  if @is_done() { forest_of(@graph, @walker.chosen) } else { none }
+  if not @is_done() { return none }
+  proof finished_walks_join(self)
+  forest_of(@graph, @walker.chosen)
 }
 
-pub fn Sampler.is_done(self) -> Bool { @walker.is_done() }
+pub fn Sampler.is_done(self) -> Bool {
+  claim result == (@walker.at == @graph.merged.table.size())
+
+  @walker.is_done()
+}
 
 fn Sampler.advance<E>(edit self, budget: Size, below: fn(Int) -> Int fails E) {
-  for _ in 0..budget {
+  claim identical(@graph, old @graph)
+  claim (old @history).is_prefix_of(@history) and @history.size <= (old @history).size + budget
+  claim if succeeds and not @is_done() { @history.size == (old @history).size + budget }
+  claim numbers_in(@history) == numbers_in(old @history) + ask.calls.filter_map(call => call.result)
+
+  for taken in 0..budget {
+    invariant identical(@graph, old @graph)
+    invariant (old @history).is_prefix_of(@history) and @history.size == (old @history).size + taken
+    invariant numbers_in(@history)
+      == numbers_in(old @history) + ask.calls.filter_map(call => call.result)
+
     if @is_done() { return }
     @step(below)
   }
@@ -60,16 +85,31 @@ fn Sampler.advance<E>(edit self, budget: Size, below: fn(Int) -> Int fails E) {
 fn Sampler.step<E>(edit self, below: fn(Int) -> Int fails E) {
   require not @is_done()
 
+  claim before ask(limit) {
+    limit >= 1 and limit == (old self).walker.stage().limit((old self).graph.merged)
+  }
+
+  claim ask.calls.size <= 1
+
+  // A step only fails if its number does.
+  claim fails == ask failed _
+
   if @walker.limit(@graph.merged) is some(limit) {
     proof has_a_way_out(@graph, @walker.at)
-    number = below(limit)
-    if not 0 <= number < limit { fail BadNumber { number, limit } }
+    number = ask(limit, below)
     @walker.move(@graph.merged, number)
     @history = proof_only(@history + [some(number)])
   } else {
     @walker.attach(proof_only(@graph.merged))
     @history = proof_only(@history + [none])
   }
+}
+
+// Claims can't name `below`, so they name this, and proved.stet shows that no call goes round it.
+internal fn ask<E>(limit: Int, below: fn(Int) -> Int fails E) -> Int fails E | BadNumber {
+  number = below(limit)
+  if not 0 <= number < limit { fail BadNumber { number, limit } }
+  number
 }
 
 fn forest_of(graph: Graph, chosen: [u32]) -> Forest {

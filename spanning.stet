@@ -30,8 +30,18 @@ pub type PieceTooLarge = chances.PieceTooLarge
 pub fn sample<E>(graph: Graph, below: fn(Int) -> Int fails E) -> Forest fails E | BadNumber {
   claim if succeeds { graph.is_spanned_by(result) }
 
+  // It's the forest of a sampler that's given the same numbers.
+  claim if succeeds {
+    any finished: Sampler {
+      finished.is_sample_of(graph, sampler.ask.calls.filter_map(call => call.result), result)
+    }
+  }
+
   var walker = Sampler.new(graph)
   loop {
+    invariant identical(walker.graph, graph)
+    invariant walker.numbers() == sampler.ask.calls.filter_map(call => call.result)
+
     if walker.run(1 << 56, below) is some(finished) { return finished }
   }
 }

@@ -73,3 +73,23 @@ spec fn replayed(merged: Merged, history: [Int?]) -> Stage {
     before.attached()
   }
 }
+
+proof fn finished_walks_join(sampler: Sampler) {
+  require sampler.walker.at == sampler.graph.merged.table.size()
+
+  claim sampler.graph.is_joined_by(sampler.walker.chosen)
+}
+
+// The numbers that the sampler has used so far.
+internal spec fn Sampler.numbers(self) -> [Int] { numbers_in(@history) }
+
+internal spec fn Sampler.has_made(self, forest: Forest) -> Bool {
+  @walker.at == @graph.merged.table.size()
+    and @graph.is_joined_by(@walker.chosen)
+    and forest == forest_of(@graph, @walker.chosen)
+}
+
+// The sampler made this forest of the graph, from the first few of these numbers.
+internal spec fn Sampler.is_sample_of(self, graph: Graph, numbers: [Int], forest: Forest) -> Bool {
+  identical(@graph, graph) and @numbers().is_prefix_of(numbers) and @has_made(forest)
+}

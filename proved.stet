@@ -1,0 +1,75 @@
+// Rules about several calls, proved of functions that make those calls. Nothing imports this file.
+//
+// A list stands in for the caller's `below`. It may hold anything, and may run out.
+
+import ./forest { Forest }
+import ./graphs { Graph }
+import ./sampler { BadNumber, Sampler, ask, pausing_changes_nothing }
+
+pub data OutOfNumbers {}
+
+// Two samplers that are given the same numbers make the same forest, whatever their budgets are.
+pub fn budgets_agree(graph: Graph, numbers: [Int], budgets: [Size], others: [Size]) -> Bool {
+  claim if succeeds { result }
+
+  var one = Sampler.new(graph), other = Sampler.new(graph)
+  first = run_in_stages(edit one, budgets, numbers) else return true
+  second = run_in_stages(edit other, others, numbers) else return true
+  proof pausing_changes_nothing(one, other, numbers)
+  first == second
+}
+
+fn run_in_stages(edit paused: Sampler, budgets: [Size], numbers: [Int]) -> Forest? {
+  proved require paused.numbers() == []
+
+  claim if succeeds and result is some(forest) {
+    paused.is_sample_of(old paused.graph, numbers, forest)
+  }
+
+  var used: Size = 0
+  for budget in budgets {
+    invariant identical(paused.graph, old paused.graph) and used <= numbers.size
+    invariant paused.numbers() == numbers[..used]
+
+    if run_on(edit paused, budget, numbers, edit used) is some(forest) { return forest }
+  }
+
+  none
+}
+
+// A sampler's history gains just the numbers that `below` returned, apart from one that it refuses.
+fn run_on(edit paused: Sampler, budget: Size, numbers: [Int], edit used: Size) -> Forest?
+    fails OutOfNumbers | BadNumber {
+  proved require used <= numbers.size
+
+  // These two aren't on `run` itself, since a caller's `below` is free to panic or to wait.
+  claim never panics
+  claim terminates
+
+  claim identical(paused.graph, old paused.graph)
+  claim if succeeds and result is some(forest) { paused.has_made(forest) }
+  claim old used <= used <= numbers.size
+  claim if fails BadNumber(_) {
+    old used < used and paused.numbers() == (old paused).numbers() + numbers[old used..used - 1]
+  } else {
+    paused.numbers() == (old paused).numbers() + numbers[old used..used]
+  }
+
+  paused.run(budget, limit => next_number(limit, numbers, edit used))
+}
+
+// `below` is given the step's own limit, and any number below that is accepted as it is.
+pub fn ask_once(limit: Int, number: Int) -> Int {
+  claim before next_number(given, _, _) { given == limit }
+  claim succeeds == (0 <= number < limit)
+  claim if succeeds { result == number }
+
+  var used: Size = 0
+  ask(limit, given => next_number(given, [number], edit used))
+}
+
+fn next_number(_limit: Int, numbers: [Int], edit used: Size) -> Int fails OutOfNumbers {
+  number = numbers.get(used) else fail OutOfNumbers {}
+  used += 1
+  number
+}
