@@ -106,9 +106,6 @@ fn offsets_for(edges: [Edge], group_of: [Size], group_count: Size) -> List<u32> 
   for group, count in counts {
     invariant offsets.size == group + 1 and offsets[group] == counts[..group].sum()
     invariant are_offsets(offsets, offsets[group])
-    invariant every done in 0..group {
-      offsets[done + 1] == offsets[done] + counts[done] and weights[done] <= Int.max_value()
-    }
 
     if weights[group] > Int.max_value() { fail TooHeavy { group } }
     offsets.push(offsets[group] + count)

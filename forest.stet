@@ -102,7 +102,6 @@ pub fn Forest.path(self, from: Size, to: Size) -> List<Size>? {
 
   var up = List<Size>(), down = List<Size>(), near = from, far = to
   while near != far {
-    invariant near < @places.size and far < @places.size
     invariant @connects(near, from) and @connects(far, to)
     invariant @route(from, to).edges == up + @route(near, far).edges + down.reversed()
     decreases @places[near].depth + @places[far].depth
@@ -146,7 +145,6 @@ fn Search.add_tree(edit self, wiring: Wiring, is_included: [Bool], root: Size) {
     neighbors = wiring.network.successors(parent)
     for at, edge in wiring.network.out_edges(parent) {
       invariant @is_sound(wiring, is_included) and @is_growing(wiring, is_included, root, parent)
-      invariant @is_reached[root] and @only_adds_tree(old self, root)
       invariant @queue.size + @is_reached.count(is_reached => not is_reached) == left
       invariant every done in 0..at {
         if is_included[wiring.network.out_edges(parent)[done]] { @is_reached[neighbors[done]] }

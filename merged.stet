@@ -37,14 +37,6 @@ internal fn Merged.of(wiring: Wiring, required: Forest, pieces: Forest) -> Merge
 
   group_of = number_groups(required, proof_only(wiring.edges))
   table = ExitTable.of(wiring.edges, group_of, required.roots.size) catch e {
-    proof roots_are_sound(required, wiring.edges)
-    prove every edge in wiring.edges {
-      leaves(edge, group_of, e.group)
-        == (edge.rule == :optional
-          and required.connects(edge.a, required.roots[e.group])
-            != required.connects(edge.b, required.roots[e.group]))
-    }
-
     fail TooHeavy { node: required.roots[e.group] }
   }
 
@@ -64,21 +56,9 @@ fn number_groups(required: Forest, edges: ProofOnly<List<Edge>>) -> List<Size> {
 
   proof roots_are_sound(required, edges)
   var group_of = List<Size>.filled(required.places.size, 0)
-  for group, root in required.roots {
-    invariant every done in 0..group { group_of[required.roots[done]] == done }
+  for group, root in required.roots { group_of[root] = group }
 
-    group_of[root] = group
-  }
-
-  for node, place in required.places {
-    invariant every group, root in required.roots { group_of[root] == group }
-    invariant every done in 0..node {
-      group_of[done] < required.roots.size
-        and required.roots[group_of[done]] == required.places[done].root
-    }
-
-    group_of[node] = group_of[place.root]
-  }
+  for node, place in required.places { group_of[node] = group_of[place.root] }
 
   group_of
 }

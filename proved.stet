@@ -28,7 +28,6 @@ fn run_in_stages(edit paused: Sampler, budgets: [Size], numbers: [Int]) -> Fores
 
   var used: Size = 0
   for budget in budgets {
-    invariant identical(paused.graph, old paused.graph) and used <= numbers.size
     invariant paused.numbers() == numbers[..used]
 
     if run_on(edit paused, budget, numbers, edit used) is some(forest) { return forest }

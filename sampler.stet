@@ -72,8 +72,9 @@ fn Sampler.advance<E>(edit self, budget: Size, below: fn(Int) -> Int fails E) {
   claim numbers_in(@history) == numbers_in(old @history) + ask.calls.filter_map(call => call.result)
 
   for taken in 0..budget {
-    invariant identical(@graph, old @graph)
     invariant (old @history).is_prefix_of(@history) and @history.size == (old @history).size + taken
+
+    // No number is dropped or used twice.
     invariant numbers_in(@history)
       == numbers_in(old @history) + ask.calls.filter_map(call => call.result)
 

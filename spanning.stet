@@ -39,7 +39,6 @@ pub fn sample<E>(graph: Graph, below: fn(Int) -> Int fails E) -> Forest fails E 
 
   var walker = Sampler.new(graph)
   loop {
-    invariant identical(walker.graph, graph)
     invariant walker.numbers() == sampler.ask.calls.filter_map(call => call.result)
 
     if walker.run(1 << 56, below) is some(finished) { return finished }

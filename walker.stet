@@ -35,11 +35,7 @@ internal fn Walker.new(merged: Merged) -> Walker {
   claim result.is_sound(merged) and result.stage() == Stage { at: 0, path: [], chosen: [] }
 
   var marks = List.filled(merged.group_count(), Mark {})
-  for at, anchor in merged.anchors {
-    invariant every group, mark in marks { mark.is_attached == merged.anchors[..at].has(group) }
-
-    marks[anchor].is_attached = true
-  }
+  for anchor in merged.anchors { marks[anchor].is_attached = true }
 
   Walker { at: 0, path: [], chosen: [], marks }
 }

@@ -130,7 +130,6 @@ proof fn only_cut_crosses(graph: Graph, chosen: [u32], cut: Int, number: Int) {
 
   if chosen.size > 0 and chosen[chosen.size - 1] != number {
     spec earlier = chosen[..chosen.size - 1]
-    prove every at in 0..earlier.size { earlier[..at] == chosen[..at] }
     only_cut_crosses(graph, earlier, cut, number)
     prove graph.merged.is_reached(earlier, graph.merged.group_of[edge.a])
       == graph.merged.is_reached(earlier, graph.merged.group_of[edge.b])
@@ -148,7 +147,6 @@ internal proof fn has_a_way_out(graph: Graph, group: Int) {
   spec node = graph.required.roots[group]
   spec sides = merged.group_of.map(other => other == group)
   roots_are_sound(graph.required, merged.edges)
-  prove merged.group_of[node] == group
   prove every other, anchor in merged.group_of {
     if merged.anchors.has(anchor) and graph.pieces.connects(node, other) {
       any edge in merged.edges { leaves(edge, merged.group_of, group) }
@@ -156,6 +154,4 @@ internal proof fn has_a_way_out(graph: Graph, group: Int) {
   } by {
     is_connected(graph.pieces, merged.edges, sides, node, other)
   }
-
-  prove any edge in merged.edges { leaves(edge, merged.group_of, group) }
 }

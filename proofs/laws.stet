@@ -33,7 +33,8 @@ pub proof fn has_no_loop(forest: Forest, edges: [Edge], ring: Loop) {
   spec at = position_of_largest(depths)
   spec before = if at == 0 { size - 1 } else { at - 1 }
   spec after = if at + 1 == size { 0 } else { at + 1 }
-  prove depths[before] <= depths[at] and depths[after] <= depths[at]
+
+  // If the edge that leaves that node is used, it's the link, since the next node is no deeper.
   prove if forest.holds(ring.edges[at]) {
     links_by(forest.places, ring.nodes[at], ring.edges[at]) and at != after
   }
@@ -142,7 +143,6 @@ internal proof fn keeps_roots(inner: Forest, outer: Forest, edges: [Edge]) {
   claim every root in outer.roots { inner.places[root].root == root }
 
   trees_nest(inner, outer, edges)
-  roots_are_sound(outer, edges)
 }
 
 // Each tree has one fewer edge than it has nodes.

@@ -37,9 +37,6 @@ proof fn has_room(draft: Draft, edges: [Edge], group_of: [Size], group: Size, nu
   claim draft.listed(group).size < count_out(edges, group_of, group)
   claim total_weight(draft.listed(group)) + edges[number].weight
     <= weight_out(edges, group_of, group)
-
-  prove weight_out(edges[..number + 1], group_of, group) <= weight_out(edges, group_of, group)
-  prove count_out(edges[..number + 1], group_of, group) <= count_out(edges, group_of, group)
 }
 
 proof fn lists_one_more(
@@ -63,10 +60,4 @@ proof fn lists_one_more(
 
   claim are_exits(after, edges[..number + 1], group_of, group)
   claim after.size == count_out(edges[..number + 1], group_of, group)
-
-  prove every exit in before {
-    edges[..number + 1][..exit.edge] == edges[..number][..exit.edge]
-  }
-
-  prove edges[..number + 1][..number] == edges[..number]
 }

@@ -67,8 +67,6 @@ proof fn can_start_with(rest: Route, edges: [Edge], from: Int, to: Int, node: In
   require 0 <= number < edges.size, edges[number].joins(node, from)
 
   claim Route { nodes: [node] + rest.nodes, edges: [number] + rest.edges }.is_path(edges, node, to)
-
-  prove not rest.edges.has(number)
 }
 
 proof fn can_end_with(rest: Route, edges: [Edge], from: Int, to: Int, node: Int, number: Int) {
@@ -78,8 +76,6 @@ proof fn can_end_with(rest: Route, edges: [Edge], from: Int, to: Int, node: Int,
   claim Route { nodes: rest.nodes + [node], edges: rest.edges + [number] }.is_path(
     edges, from, node,
   )
-
-  prove not rest.edges.has(number)
 }
 
 // The trees of a grown forest are just the pieces that its edges were chosen from.

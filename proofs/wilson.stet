@@ -63,10 +63,7 @@ internal proof fn weight_is_share(
   claim 0 <= number < weight_out(edges, group_of, group)
 
   spec earlier = edges[..edges.size - 1]
-  if picked < earlier.size {
-    prove earlier[..picked] == edges[..picked]
-    weight_is_share(earlier, group_of, group, picked, number)
-  }
+  if picked < earlier.size { weight_is_share(earlier, group_of, group, picked, number) }
 }
 
 // What the walker keeps true, so that its marks can stand in for searches.
