@@ -57,9 +57,16 @@ fn run_on(edit paused: Sampler, budget: Size, numbers: [Int], edit used: Size) -
   paused.run(budget, limit => next_number(limit, numbers, edit used))
 }
 
-// `below` is given the step's own limit, and any number below that is accepted as it is.
+// Nothing between `run` and `ask` changes the limit on its way to the caller.
+pub fn step_on(edit paused: Sampler, numbers: [Int]) {
+  claim before next_number(limit, _, _) { limit == (old paused).limit() }
+
+  var used: Size = 0
+  _ = paused.run(1, limit => next_number(limit, numbers, edit used))
+}
+
+// Any number below the limit is accepted as it is.
 pub fn ask_once(limit: Int, number: Int) -> Int {
-  claim before next_number(given, _, _) { given == limit }
   claim succeeds == (0 <= number < limit)
   claim if succeeds { result == number }
 

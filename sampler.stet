@@ -86,9 +86,7 @@ fn Sampler.advance<E>(edit self, budget: Size, below: fn(Int) -> Int fails E) {
 fn Sampler.step<E>(edit self, below: fn(Int) -> Int fails E) {
   require not @is_done()
 
-  claim before ask(limit) {
-    limit >= 1 and limit == (old self).walker.stage().limit((old self).graph.merged)
-  }
+  claim before ask(limit) { limit >= 1 and limit == (old self).limit() }
 
   claim ask.calls.size <= 1
 

@@ -83,6 +83,9 @@ proof fn finished_walks_join(sampler: Sampler) {
 // The numbers that the sampler has used so far.
 internal spec fn Sampler.numbers(self) -> [Int] { numbers_in(@history) }
 
+// The total weight of the edges that leave the group that the walk is at.
+internal spec fn Sampler.limit(self) -> Int { @walker.stage().limit(@graph.merged) }
+
 internal spec fn Sampler.has_made(self, forest: Forest) -> Bool {
   @walker.at == @graph.merged.table.size()
     and @graph.is_joined_by(@walker.chosen)
