@@ -50,18 +50,20 @@ demo/main.stet draws and solves a maze. Build it with `stet build demo/main.stet
 
 ## How sure it is
 **Proved**
-- A result has no loop, and each of its trees is connected and has one fewer edge than it has nodes.
-- A result has no banned edge.
-- A graph whose required edges form a loop is refused.
-- Two samplers of a graph that took their numbers from the same sequence finish with the same forest, wherever each one paused.
+- Each connected piece gets one tree, which joins all of its nodes, has no loop, and has one fewer edge than it has nodes. Its root is the one that you named, or else its lowest node.
+- A result has every required edge, and no banned one.
+- A graph whose required edges form a loop is refused. Every refusal names a fault that's really there, such as the edges of a real loop, and a graph with none of those faults is accepted.
+- A sampler takes just the steps of Wilson's algorithm, as proofs/wilson.stet writes them. Each move asks for a number below the total weight of the ways out, and each of those is picked by as many numbers as its weight. Each loop is erased, and the forest is the required edges plus what the walks left.
+- `run` takes exactly `budget` steps, unless it finishes or fails first. It uses each number that `below` returns once and in order, apart from one that's out of range. Given a list of numbers, it always ends and never panics.
+- Two samplers of a graph that are given the same numbers finish with the same forest, wherever each one paused. `sample` gives that forest too.
+- `path` returns the forest's edges from one node to the other, in order and passing no node twice. It returns none just when they're in different trees.
 
-The proofs about `run` and `sample` are checked for the `below` functions that this package gives them.
+**Where the proofs stop.** They say what happens for each list of numbers, and nothing about chances. Those about `run` and `sample` are checked for the `below` functions that this package gives them. For `run`, one of those reads from any list (proved.stet). For `sample`, they start from the numbers that its sampler accepted. They all take the claims of Stet's own libraries as given, and suppose that memory doesn't run out.
 
-**Checked on every call,** with a panic if it fails: a result has every required edge, and each connected piece is one tree with the expected root. That this check never fails is only tested.
+**Checked on every call:** `run` fails if a number is out of range. `path` panics if a node isn't in the forest, and `edge_chances` would panic if one of its divisions weren't exact.
 
 **Only tested**
-- A tree's chance is proportional to its weights. On small graphs, the tests follow every possible random number and compare the exact chances with a list of all the trees, for each number of steps up to a limit.
-- The edge chances are exact, which is tested against that same list.
-- A sound graph is accepted, and a refusal names a real loop.
-- A run keeps to its budget, and wastes no random number when it pauses.
-- `path`, and which root a piece gets.
+- Those steps make a tree's chance proportional to its weights, which is Wilson's theorem, and giving up at a budget favors no tree. On small graphs, the tests follow every possible random number and compare the exact chances with a list of all the trees, for each number of steps up to a limit. On a graph of 100 nodes, they compare samples with Cayley's formula.
+- A sample finishes. Some lists of numbers would keep a walk going forever.
+- The edge chances are exact. That's tested against the list of all the trees, with weights up to 2^58, and against Cayley's formula at 100 nodes.
+- Each tree grows from its piece's heaviest node, and the choice of roots doesn't change the edges.
