@@ -68,3 +68,11 @@ test message {
   :unknown_root(-1)      => "root -1 isn't a node of the graph"
   :roots_connected(3, 2) => "roots 3 and 2 are in the same piece"
 }
+
+test "a refusal doesn't blame one node for the weights of those that are required to join it" {
+  // No node has more than 2^62 + 1 around it, but nodes 1 and 2 have 2^63 between them.
+  half = 1 << 62
+  edges = [Edge { a: 0, b: 1, weight: half }, required(1, 2), Edge { a: 2, b: 3, weight: half }]
+  expect Graph.new(4, edges) fails :weights_too_high(1)
+  expect message(:weights_too_high(1)).contains("required edges")
+}
