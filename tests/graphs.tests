@@ -76,3 +76,34 @@ test "a refusal doesn't blame one node for the weights of those that are require
   expect Graph.new(4, edges) fails :weights_too_high(1)
   expect message(:weights_too_high(1)).contains("required edges")
 }
+
+// Whether the optional edges that lead out of the nodes with this label weigh 2^63 or more.
+fn is_too_heavy(edges: [Edge], labels: [Int], label: Int) -> Bool {
+  leaving = edges.filter(edge => {
+    edge.rule == :optional and (labels[edge.a] == label) != (labels[edge.b] == label)
+  })
+
+  leaving.sum(edge => i128(edge.weight)) > Int.max_value()
+}
+
+test "weights are refused just when they're too high, for a reason that's true as it's worded" (
+  small: Small,
+  seed: Int,
+) {
+  if small.graph() is none { return }
+  edges = model.near_the_limit(small.edges(), seed)
+  alone = model.labels(small.node_count(), [])
+  groups = model.labels(small.node_count(), edges.filter(edge => edge.rule == :required))
+  _ = Graph.new(small.node_count(), edges) catch :weights_too_high(node) {
+    counted = if message(:weights_too_high(node)).contains("required edges") {
+      groups
+    } else {
+      alone
+    }
+
+    expect is_too_heavy(edges, counted, counted[node])
+    return
+  }
+
+  expect not groups.any(group => is_too_heavy(edges, groups, group))
+}

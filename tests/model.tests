@@ -94,6 +94,13 @@ pub fn reweighted(edges: [Edge], heaviest: Int, seed: Int) -> List<Edge> {
   edges.map(edge => Edge { ..edge, weight: rng.between(1, heaviest) })
 }
 
+// With these weights, a few edges often add up to just under 2^63, to exactly that, or to more.
+pub fn near_the_limit(edges: [Edge], seed: Int) -> List<Edge> {
+  weights = [1, 1 << 61, (1 << 62) - 1, 1 << 62, Int.max_value()]
+  var rng = random.new(seed)
+  edges.map(edge => Edge { ..edge, weight: weights[rng.below(weights.size)] })
+}
+
 // A complete graph in which an edge's weight is the product of its ends' sizes. By the weighted
 // form of Cayley's formula, an edge's chance is then its ends' share of all the sizes.
 pub fn complete(sizes: [Int]) -> List<Edge> {
