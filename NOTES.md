@@ -10,7 +10,7 @@
 1. Each connected piece gets one tree: every node is joined, there's no loop, and it has one fewer edge than it has nodes.
 2. Every edge that I require is in the result, and none that I ban.
 3. A tree's chance is proportional to the product of its edge weights.
-4. Required edges that form a loop are refused, and those that don't are accepted.
+4. Required edges that form a loop are refused, and those that don't are accepted, within the README's limit on weights.
 5. Pausing never changes the result, wherever and however often I pause.
 6. The chance that I'm told for an edge is exactly its chance of being used.
 

@@ -42,7 +42,7 @@ demo/main.stet draws and solves a maze. Build it with `stet build demo/main.stet
 
 **Random numbers** come from you. `below(limit)` has to return a number from 0 to `limit - 1`, each equally likely. If it fails, or gives a number out of range, `run` fails and the sampler can still be resumed.
 
-**Weights** are whole numbers of at least 1, so scale fractions up. Those around one node have to add up to less than 2^63. A graph can have up to 2^30 nodes and 2^30 edges.
+**Weights** are whole numbers of at least 1, so scale fractions up. Those of the optional edges that leave a node have to add up to less than 2^63, and nodes that required edges join count as one. A graph can have up to 2^30 nodes and 2^30 edges.
 
 **A step** is one random move, one edge attached or one node passed over. The call that finishes also builds the forest, in time proportional to the graph's size. Giving up at a budget and starting again favors no tree.
 

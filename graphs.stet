@@ -28,7 +28,8 @@ pub Problem is Shown {
       :too_large => "a graph can have at most 2^30 nodes and 2^30 edges"
       :unknown_node(edge) => "edge {edge} names a node that isn't in the graph"
       :weight_too_low(edge) => "edge {edge} has a weight below 1"
-      :weights_too_high(node) => "the weights around node {node} add up to 2^63 or more"
+      :weights_too_high(node) =>
+        "the weights around node {node} and nodes joined to it by required edges reach 2^63"
       :required_loop(edges) => "the required edges {edges} form a loop"
       :unknown_root(root) => "root {root} isn't a node of the graph"
       :roots_connected(first, second) => "roots {first} and {second} are in the same piece"

@@ -63,7 +63,7 @@ test message {
   :too_large             => "a graph can have at most 2^30 nodes and 2^30 edges"
   :unknown_node(3)       => "edge 3 names a node that isn't in the graph"
   :weight_too_low(3)     => "edge 3 has a weight below 1"
-  :weights_too_high(3)   => "the weights around node 3 add up to 2^63 or more"
+  :weights_too_high(3)   => "the weights around node 3 and nodes joined to it by required edges reach 2^63"
   :required_loop([1, 4]) => "the required edges [1, 4] form a loop"
   :unknown_root(-1)      => "root -1 isn't a node of the graph"
   :roots_connected(3, 2) => "roots 3 and 2 are in the same piece"
