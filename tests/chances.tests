@@ -1,4 +1,4 @@
-import big { Nat }
+import big { Integer, Nat }
 import spanning { Chance, Edge, Graph, PieceTooLarge }
 import ./model { Bits, Small }
 
@@ -77,18 +77,54 @@ fn is_share(chance: Chance, share: Nat, total: Nat) -> Bool {
     and chance.numerator.gcd(chance.denominator) == nat(1)
 }
 
-test "an edge's chance is exact for weights of every size" (small: Small, bits: Bits, seed: Int) {
-  graph = small.graph() else return
-  edges = model.reweighted(graph.edges(), 1 << bits, seed)
+// No chance but 0 is below 2^-63, so a float near one is a whole number of 2^-128ths.
+fn scaled(bits: u64) -> Nat {
+  (Integer.from_float(F64.from_bits(bits) * (2.0).powi(128)) else panic("it's finite")).magnitude
+}
+
+// The fraction has to be between the points halfway to the floats on either side.
+fn expect_nearest_float(chance: Chance) {
+  bits = chance.to_float().bits()
+  expect (bits == 0) == chance.numerator.is_zero()
+  if bits == 0 { return }
+  doubled = chance.numerator.shl(129)
+  expect scaled(bits - 1).add(scaled(bits)).mul(chance.denominator).compare(doubled) <= 0
+  expect scaled(bits + 1).add(scaled(bits)).mul(chance.denominator).compare(doubled) >= 0
+}
+
+// `edges` are the small graph's own, with other weights.
+fn expect_exact_chances(small: Small, edges: [Edge]) {
   var shares = List.filled(edges.size, Nat.zero()), total = Nat.zero()
-  for numbers, _ in model.all_forests(graph.node_count(), graph.edges()) {
+  for numbers, _ in model.all_forests(small.node_count(), small.edges()) {
     weight = product(numbers.map(number => edges[number].weight))
     total = total.add(weight)
     for number in numbers { shares[number] = shares[number].add(weight) }
   }
 
-  for number, chance in spanning.edge_chances(Graph.new(graph.node_count(), edges)) {
+  for number, chance in spanning.edge_chances(Graph.new(small.node_count(), edges)) {
     expect is_share(chance, shares[number], total)
+    expect_nearest_float(chance)
+  }
+}
+
+test "an edge's chance is exact for weights of every size" (small: Small, bits: Bits, seed: Int) {
+  graph = small.graph() else return
+  expect_exact_chances(small, model.reweighted(graph.edges(), 1 << bits, seed))
+}
+
+test "so it is for weights that only just fit" (small: Small, seed: Int) {
+  graph = small.graph() else return
+  expect_exact_chances(
+    small,
+    model.near_the_limit(graph.edges(), seed),
+  ) catch :weights_too_high(_) {}
+}
+
+test "a fraction whose parts are too large for floats still gives the nearest float" {
+  graph = Graph.new(36, model.reweighted(model.grid(6, 6), 1 << 58, 1))
+  for chance in spanning.edge_chances(graph) {
+    expect chance.denominator.bit_length() > 1024
+    expect_nearest_float(chance)
   }
 }
 
@@ -112,6 +148,24 @@ test "max_nodes limits each piece, once its required edges have been merged" {
   mixed = Graph.new(model.mixed_node_count, model.mixed_edges())
   expect spanning.edge_chances(mixed, max_nodes: 4) succeeds
   expect spanning.edge_chances(mixed, max_nodes: 3) fails PieceTooLarge { nodes: 4, max_nodes: 3 }
+}
+
+test "max_nodes can be raised" {
+  chances = spanning.edge_chances(Graph.new(101, model.grid(101, 1)), max_nodes: 101)
+  expect chances.map(chance => "{chance}") == List<Text>.filled(100, "1")
+}
+
+test "max_nodes holds for every piece, wherever it is in the graph" (small: Small) {
+  graph = small.graph() else return
+  pieces = model.piece_labels(small.node_count(), small.edges())
+  groups = model.labels(small.node_count(), small.edges().filter(edge => edge.rule == :required))
+  sizes = pieces.map(piece => Set.of(groups).count(group => pieces[group] == piece))
+  largest = sizes.max() else panic("the graph has a node")
+  expect spanning.edge_chances(graph, max_nodes: largest) succeeds
+  expect spanning.edge_chances(graph, max_nodes: largest - 1) fails PieceTooLarge {
+    nodes: largest,
+    max_nodes: largest - 1,
+  }
 }
 
 expect "{PieceTooLarge { nodes: 4, max_nodes: 3 }}" == "a piece has 4 nodes, but max_nodes is 3"
