@@ -24,11 +24,13 @@ pub fn Chance.to_float(self) -> F64 {
   @numerator.to_integer().divide_to_float(@denominator.to_integer()) else panic("it's at most 1")
 }
 
-fn Chance.of(numerator: Nat, denominator: Nat) -> Chance {
-  common = numerator.gcd(denominator).to_integer()
+fn Chance.of(share: Integer, total: Integer) -> Chance {
+  require share.sign() > 0, share.compare(total) <= 0
+
+  common = share.magnitude.gcd(total.magnitude).to_integer()
   Chance {
-    numerator: divide_exactly(numerator.to_integer(), common).magnitude,
-    denominator: divide_exactly(denominator.to_integer(), common).magnitude,
+    numerator: divide_exactly(share, common).magnitude,
+    denominator: divide_exactly(total, common).magnitude,
   }
 }
 
@@ -58,7 +60,7 @@ internal fn of_edges(graph: Graph, max_nodes: Size) -> List<Chance> fails PieceT
     total = matrix.invert()
     for wire in piece.wires {
       share = matrix.resistance(wire.a, wire.b).mul_int(wire.weight)
-      chances[wire.edge] = Chance.of(share.magnitude, total.magnitude)
+      chances[wire.edge] = Chance.of(share, total)
     }
   }
 
