@@ -56,9 +56,10 @@ demo/main.stet draws and solves a maze. Build it with `stet build demo/main.stet
 - A sampler takes just the steps of Wilson's algorithm, as proofs/wilson.stet writes them. Each move asks for a number below the total weight of the ways out, and each of those is picked by as many numbers as its weight. Each loop is erased, and the forest is the required edges plus what the walks left.
 - `run` takes exactly `budget` steps, unless it finishes or fails first. It uses each number that `below` returns once and in order, apart from one that's out of range. Given a list of numbers, it always ends and never panics.
 - Two samplers of a graph that are given the same numbers finish with the same forest, wherever each one paused. `sample` gives that forest too.
+- `run` and `sample` never give up. They only fail if `below` fails or gives a number out of range.
 - `path` returns the forest's edges from one node to the other, in order and passing no node twice. It returns none just when they're in different trees.
 
-**Where the proofs stop.** They say what happens for each list of numbers, and nothing about chances. Those about `run` and `sample` are checked for the `below` functions that this package gives them. For `run`, one of those reads from any list (proved.stet). For `sample`, they start from the numbers that its sampler accepted. They all take the claims of Stet's own libraries as given, and suppose that memory doesn't run out.
+**Where the proofs stop.** They say what happens for each list of numbers, and nothing about chances. Those about `run` and `sample` are checked for the `below` functions that this package gives them. For each, one of those reads from any list (proved.stet). That `sample` asks for no more numbers once its forest is finished is only tested. They all take the claims of Stet's own libraries as given, and suppose that memory doesn't run out.
 
 **Checked on every call:** `run` fails if a number is out of range. `path` panics if a node isn't in the forest, and `edge_chances` would panic if one of its divisions weren't exact or a chance came out below 0 or above 1.
 

@@ -5,8 +5,11 @@
 import ./forest { Forest }
 import ./graphs { Graph }
 import ./sampler { BadNumber, Sampler, ask, pausing_changes_nothing }
+import ./spanning
 
-pub data OutOfNumbers {}
+// This holds the limit that `below` was given. A list can run out at any move, so a claim about
+// this limit is about every move's.
+pub data OutOfNumbers { limit: Int }
 
 // Two samplers that are given the same numbers make the same forest, whatever their budgets are.
 pub fn budgets_agree(graph: Graph, numbers: [Int], budgets: [Size], others: [Size]) -> Bool {
@@ -54,7 +57,27 @@ fn run_on(edit paused: Sampler, budget: Size, numbers: [Int], edit used: Size) -
     paused.numbers() == (old paused).numbers() + numbers[old used..used]
   }
 
+  // Every move asks for a number below its own limit, however late in the call it comes.
+  claim if fails OutOfNumbers(out) { out.limit == paused.limit() }
+
   paused.run(budget, limit => next_number(limit, numbers, edit used))
+}
+
+// `sample` claims that its forest comes from the numbers that `ask` accepted. Those are just the
+// ones that `below` returned, and `below` was given the limits that `ask` was.
+pub fn sample_on(graph: Graph, numbers: [Int], edit used: Size) -> Forest
+    fails OutOfNumbers | BadNumber {
+  require used == 0
+
+  claim never panics
+  claim used <= numbers.size
+  claim if succeeds { ask.calls.filter_map(call => call.result) == numbers[..used] }
+  claim if fails OutOfNumbers(out) { ask(out.limit) failed _ }
+  claim if fails BadNumber(bad) {
+    used > 0 and bad.number == numbers[used - 1] and not 0 <= bad.number < bad.limit
+  }
+
+  spanning.sample(graph, limit => next_number(limit, numbers, edit used))
 }
 
 // Nothing between `run` and `ask` changes the limit on its way to the caller.
@@ -74,8 +97,8 @@ pub fn ask_once(limit: Int, number: Int) -> Int {
   ask(limit, given => next_number(given, [number], edit used))
 }
 
-fn next_number(_limit: Int, numbers: [Int], edit used: Size) -> Int fails OutOfNumbers {
-  number = numbers.get(used) else fail OutOfNumbers {}
+fn next_number(limit: Int, numbers: [Int], edit used: Size) -> Int fails OutOfNumbers {
+  number = numbers.get(used) else fail OutOfNumbers { limit }
   used += 1
   number
 }

@@ -46,6 +46,9 @@ pub fn Sampler.run<E>(edit self, budget: Size, below: fn(Int) -> Int fails E) ->
     @graph.is_spanned_by(forest) and @has_made(forest)
   }
 
+  // It only fails if a number does.
+  claim fails == ask failed _
+
   // It takes exactly `budget` steps, unless it finishes or fails first.
   claim (old @history).is_prefix_of(@history) and @history.size <= (old @history).size + budget
   claim if succeeds and result is none { @history.size == (old @history).size + budget }
@@ -67,6 +70,7 @@ pub fn Sampler.is_done(self) -> Bool {
 
 fn Sampler.advance<E>(edit self, budget: Size, below: fn(Int) -> Int fails E) {
   claim identical(@graph, old @graph)
+  claim fails == ask failed _
   claim (old @history).is_prefix_of(@history) and @history.size <= (old @history).size + budget
   claim if succeeds and not @is_done() { @history.size == (old @history).size + budget }
   claim numbers_in(@history) == numbers_in(old @history) + ask.calls.filter_map(call => call.result)

@@ -30,6 +30,9 @@ pub type PieceTooLarge = chances.PieceTooLarge
 pub fn sample<E>(graph: Graph, below: fn(Int) -> Int fails E) -> Forest fails E | BadNumber {
   claim if succeeds { graph.is_spanned_by(result) }
 
+  // It never gives up.
+  claim fails == sampler.ask failed _
+
   // It's the forest of a sampler that's given the same numbers.
   claim if succeeds {
     any finished: Sampler {
@@ -39,8 +42,6 @@ pub fn sample<E>(graph: Graph, below: fn(Int) -> Int fails E) -> Forest fails E 
 
   var walker = Sampler.new(graph)
   loop {
-    invariant walker.numbers() == sampler.ask.calls.filter_map(call => call.result)
-
     if walker.run(1 << 56, below) is some(finished) { return finished }
   }
 }
