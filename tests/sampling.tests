@@ -1,3 +1,4 @@
+import parallel
 import random
 import spanning { BadNumber, Edge, Forest, Graph, Sampler }
 import ./model { Small }
@@ -123,6 +124,12 @@ test "a maze made one step at a time is the same maze, and so is a paused copy's
   expect whole.edges.size == 399
   expect sampler.run(0, _ => panic("asked for a number")) == whole
   expect other.run(1_000_000, limit => other_rng.below(limit)) == whole
+}
+
+test "samplers that share a graph at the same time don't disturb each other" {
+  graph = Graph.new(400, model.grid(20, 20))
+  seeds = List.filled_by(32, seed => seed)
+  expect parallel.map(seeds, seed => seeded(graph, seed)) == seeds.map(seed => seeded(graph, seed))
 }
 
 test "the budget ends a walk that would never arrive" {
