@@ -61,12 +61,14 @@ Random walks are slow on some graphs, even if only one tree is possible. A chain
 - `run` and `sample` never give up. They only fail if `below` fails or gives a number out of range.
 - `path` returns the forest's edges from one node to the other, in order and passing no node twice. It returns none just when they're in different trees.
 
-**Where the proofs stop.** They say what happens for each list of numbers, and nothing about chances. Those about `run` and `sample` are checked for the `below` functions that this package gives them. For each, one of those reads from any list (proved.stet). That `sample` asks for no more numbers once its forest is finished is only tested. They all take the claims of Stet's own libraries as given, and suppose that memory doesn't run out.
+**Where the proofs stop.** They say what happens for each list of numbers, and nothing about chances. Those about `run` and `sample` are checked for the `below` functions that this package gives them. For each, one of those reads from any list (proved.stet). They all take the claims of Stet's own libraries as given, and suppose that memory doesn't run out.
 
 **Checked on every call:** `run` fails if a number is out of range. `path` panics if a node isn't in the forest, and `edge_chances` would panic if one of its divisions weren't exact or a chance came out below 0 or above 1.
 
 **Only tested**
 - Those steps make a tree's chance proportional to its weights, which is Wilson's theorem, and giving up at a budget favors no tree. On small graphs, the tests follow every possible random number and compare the exact chances with a list of all the trees, for each number of steps up to a limit. On a graph of 100 nodes, they compare samples with Cayley's formula.
 - A sample finishes. Some lists of numbers would keep a walk going forever.
+- `sample` asks for no more numbers once its forest is finished.
+- The wording of each refusal's message.
 - The edge chances are exact. That's tested against the list of all the trees, with weights right up to the limit, and against Cayley's formula at 100 nodes. `to_float` gives the nearest float, and `max_nodes` holds for every piece.
 - Each tree grows from its piece's heaviest node, and the choice of roots doesn't change the edges.
