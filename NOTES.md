@@ -1,13 +1,7 @@
 # Notes
 
 ## Open questions about the spec
-- **Does a sample have to finish quickly on every graph?** Here it doesn't, since the spec asks for Wilson's walks and gives a budget to stop them. Long chains, and heavy clusters joined by light edges, can take minutes or hours (README.md, Speed). Treating each edge that every tree needs as required would cure chains, but not rings or clusters with two links, and would change the tree that a seed gives. A full cure needs another algorithm.
-- **Does the budget have to cover building the result?** Here it only covers the walks. The call that finishes, and any call after it, builds the forest in one go, which takes about 0.1 seconds for a million nodes. Counting that as steps would keep every call short.
-- **May a weight be 0, or a fraction?** Here it's a whole number of at least 1. That keeps every chance exact. A weight of 0 is refused, since if that edge were the only way across, every tree would have a chance of 0. To leave an edge out, ban it. A banned or required edge's weight has no effect, but still has to be at least 1. Such an edge could be accepted with any weight instead.
-- **How large may weights be?** Those that leave a node, or nodes that required edges join, have to add up to less than 2^63, so that one random Int picks a move. So requiring an edge can push a graph over the limit. Lifting it would take several numbers for one move.
-- **What if banned edges cut the graph apart?** That isn't an error. The connected pieces are those that remain without the banned edges, and each gets a tree.
-- **Can a piece have several roots?** No, since the spec gives each piece one fewer edge than it has nodes. The user may name one root for each piece.
-- **How small is a "small graph"?** By default, edge chances are worked out for pieces of up to 100 nodes. The caller can raise that.
+- **Is an edge from 1 to 0 another edge than one from 0 to 1, when a save is restored?** Here it is, so the save is refused as for another graph: the list of edges has to be equal, field by field. An edge has no direction, so the sample would have gone on just the same. Accepting it would take a new version of the save.
 
 ## Rules that must always hold
 1. Each connected piece gets one tree: every node is joined, there's no loop, and it has one fewer edge than it has nodes.
@@ -16,9 +10,22 @@
 4. Required edges that form a loop are refused, and those that don't are accepted, within the README's limit on weights.
 5. Pausing never changes the result, wherever and however often I pause.
 6. The chance that I'm told for an edge is exactly its chance of being used.
+7. Looking, saving and restoring never change the result, wherever and however often I do them.
+8. An edge that's shown as settled is in the finished forest, and a finished sampler's settled edges are exactly its forest's.
+9. No bytes can crash restoring or what follows it, or lead to a forest that has a loop, leaves a piece unjoined, lacks a required edge or uses a banned one.
+10. Later versions read today's saves.
+11. A graph and a list of numbers give the same forest in every version, in the same steps.
 
 ## Other rules
 - Several edges may join the same two nodes, and each counts as a different edge. Two of them that are both required are a loop.
 - An edge from a node to itself is accepted and never used. If it's required, it's a loop.
 - A graph with no nodes is accepted, and gives an empty forest.
 - Naming the same root twice is the same as naming it once.
+- A banned or required edge's weight has no effect, but still has to be at least 1.
+- Banned edges may cut the graph apart. The connected pieces are those that remain without them.
+- Naming two roots in one piece is refused.
+- Any sampler tells me its steps, the numbers that it has used, its settled edges, how many edges its forest will have, and its walk. A step that failed isn't counted. Looking takes no step and no number, and its time depends only on how much it returns.
+- The settled edges are the required ones in ascending order, then the others as they were attached. The walk is the edges that are crossed and not yet erased or attached, in the order crossed.
+- A save takes at most 200 bytes plus 8 for each node. The same graph, numbers and count of steps give the same bytes.
+- Restoring repeats no walk, and takes its roots from the graph that it's given. It refuses damaged bytes first, and then a save whose node count or list of edges differs.
+- A forged save whose edges break the graph's rules is refused as damaged.
