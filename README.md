@@ -35,6 +35,9 @@ demo/main.stet draws and solves a maze. Build it with `stet build demo/main.stet
 | `Graph.new(node_count, edges, roots = [])` | Checks a graph, or fails with a `Problem`. If required edges form a loop, it lists them. A piece's root is the one that you name, or else its lowest node. |
 | `Sampler.new(graph)` | Starts a sample. Any number of samplers can share a graph. |
 | `sampler.run(budget, below)` | Takes up to `budget` steps, and returns the `Forest`, or none if it paused. |
+| `sampler.progress()` | The counts of `steps`, `numbers_used` and `settled_edges`, and the `total_edges` that the forest will have. |
+| `sampler.settled(after = 0)` | The edges that are sure to be in the forest, leaving out the first `after`. The required ones come first, in ascending order, and then the others as they were attached. |
+| `sampler.walk()` | The edges that the present walk has crossed and that aren't yet erased or attached, in the order crossed. |
 | `spanning.sample(graph, below)` | Returns a `Forest`, however many steps that takes. |
 | `forest.edges`, `.roots`, `.places` | The edges that are used, the root of each connected piece, and each node's root, depth and link to its parent. |
 | `forest.path(from, to)`, `.has_edge(number)`, `.is_tree()` | The edges between two nodes, whether an edge is used, and whether there's just one tree. |
@@ -45,6 +48,10 @@ demo/main.stet draws and solves a maze. Build it with `stet build demo/main.stet
 **Weights** are whole numbers of at least 1, so scale fractions up. Those of the optional edges that leave a node have to add up to less than 2^63, and nodes that required edges join count as one. A graph can have up to 2^30 nodes and 2^30 edges.
 
 **A step** is one random move, one edge attached or one node passed over. The call that finishes also builds the forest, in time proportional to the graph's size. Giving up at a budget and starting again favors no tree.
+
+**Looking** takes no step and no number, and its time depends only on how much it returns. The settled edges only grow at their end, so a frame can draw just `sampler.settled(after: drawn)`.
+
+**Giving up because of what you see can favor some trees.** If you start again whenever the walk grows long, or too few edges are settled, the trees that you keep no longer have the right chances. To keep them right, finish every sample, or give up only at a number of steps that you chose beforehand.
 
 **Speed.** A 1000 by 1000 grid takes about a second, and the chances of a 100-node piece from 0.02 to 5 seconds, as the weights grow (bench/main.stet). `max_nodes` doesn't limit the number of pieces or edges, and with huge weights, 100,000 edges add about 6 seconds. Sampling takes about 150 bytes for each node, even one with no edges, so limit a node count that comes from outside.
 

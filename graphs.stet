@@ -43,11 +43,14 @@ pub type Graph {
   // A tree for each connected piece. Every sampled forest has the same roots as this one.
   internal readonly pieces: Frozen<Forest>,
   internal readonly merged: Frozen<Merged>,
+  // The numbers of the required edges, in ascending order.
+  internal readonly required_edges: Frozen<List<Size>>,
   // The forest that the required edges make by themselves.
   required: ProofOnly<Forest>,
 }
   claim @required.places.size == @wiring.node_count
     and is_made_of_required(@required, @wiring.edges)
+  claim @required_edges == @required.edges
   claim @merged.has_groups(@required) and @merged.has_anchors(@pieces)
   claim @merged.edges == @wiring.edges
   claim @pieces.places.size == @wiring.node_count
@@ -88,6 +91,7 @@ pub fn Graph.new(node_count: Size, edges: [Edge], roots: [Int] = []) -> Graph fa
     wiring: Frozen.of(wiring),
     pieces: Frozen.of(pieces),
     merged: Frozen.of(merged),
+    required_edges: Frozen.of(copy required.edges),
     required: proof_only(required),
   }
 }

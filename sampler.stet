@@ -11,6 +11,8 @@ import ./walker { Stage, Walker }
 pub type Sampler {
   pub readonly graph: Graph,
   walker: Walker,
+  steps: Count,
+  numbers_used: Count,
   // The number that each step was given, or none if it needed none.
   history: ProofOnly<List<Int?>>,
 }
@@ -18,6 +20,17 @@ pub type Sampler {
   // The state depends on the graph and the steps, and not on how calls divided them.
   claim is_possible(@graph.merged, @history)
     and @walker.stage() == replayed(@graph.merged, @history)
+
+pub type Count = Int where it >= 0
+
+// How far a sample has come. A step that failed isn't counted, and nor is its number.
+pub data Progress {
+  steps: Count,
+  numbers_used: Count,
+  // How many edges are settled, and how many the finished forest will have.
+  settled_edges: Size,
+  total_edges: Size,
+}
 
 // The caller was asked for a number from 0 to `limit - 1`, and gave another.
 pub data BadNumber { number: Int, limit: Int }
@@ -29,7 +42,8 @@ pub BadNumber is Shown {
 pub fn Sampler.new(graph: Graph) -> Sampler {
   claim identical(result.graph, graph) and result.history == []
 
-  Sampler { graph, walker: Walker.new(graph.merged), history: proof_only([]) }
+  walker = Walker.new(graph.merged)
+  Sampler { graph, walker, steps: 0, numbers_used: 0, history: proof_only([]) }
 }
 
 // Takes up to `budget` steps. Returns the forest once it's finished, or none if the budget ends
@@ -68,6 +82,31 @@ pub fn Sampler.is_done(self) -> Bool {
   @walker.is_done()
 }
 
+pub fn Sampler.progress(self) -> Progress {
+  Progress {
+    steps: @steps,
+    numbers_used: @numbers_used,
+    settled_edges: @graph.required_edges.size + @walker.chosen.size,
+    total_edges: @graph.node_count() - @graph.roots().size,
+  }
+}
+
+// Returns the edges that are sure to be in the forest, leaving out the first `after` of them. The
+// required ones come first, in ascending order, and then the others as they were attached.
+pub fn Sampler.settled(self, after: Count = 0) -> List<Size> {
+  required = @graph.required_edges
+  var edges = List<Size>()
+  for at in after..required.size + @walker.chosen.size {
+    edges.push(if at < required.size { required[at] } else { @walker.chosen[at - required.size] })
+  }
+
+  edges
+}
+
+// Returns the edges that the present walk has crossed and that aren't yet erased or attached, in
+// the order that they were crossed.
+pub fn Sampler.walk(self) -> List<Size> { @walker.path.map(move => Size(move.edge)) }
+
 fn Sampler.advance<E>(edit self, budget: Size, below: fn(Int) -> Int fails E) {
   claim identical(@graph, old @graph)
   claim fails == ask failed _
@@ -101,11 +140,14 @@ fn Sampler.step<E>(edit self, below: fn(Int) -> Int fails E) {
     proof has_a_way_out(@graph, @walker.at)
     number = ask(limit, below)
     @walker.move(@graph.merged, number)
+    @numbers_used += 1
     @history = proof_only(@history + [some(number)])
   } else {
     @walker.attach(proof_only(@graph.merged))
     @history = proof_only(@history + [none])
   }
+
+  @steps += 1
 }
 
 // Claims can't name `below`, so they name this, and proved.stet shows that no call goes round it.

@@ -8,12 +8,15 @@ import ./graphs
 import ./sampler
 import ./wiring
 
+pub type Count = sampler.Count
+
 pub type Edge = wiring.Edge
 pub type Rule = wiring.Rule
 pub type Graph = graphs.Graph
 pub type Problem = graphs.Problem
 
 pub type Sampler = sampler.Sampler
+pub type Progress = sampler.Progress
 pub type BadNumber = sampler.BadNumber
 
 pub type Forest = forest.Forest

@@ -1,7 +1,7 @@
 // Small generated graphs, and slow answers about them that follow the spec's words.
 
 import random
-import spanning { Edge, Graph }
+import spanning { Edge, Forest, Graph, Progress, Sampler }
 
 pub type SmallNode = Int where 0 <= it < 6
 pub type SmallWeight = Int where 1 <= it <= 3
@@ -148,3 +148,35 @@ pub fn mixed_edges() -> List<Edge> {
 }
 
 pub const mixed_node_count = 8
+
+// Four nodes in a ring, with a required edge, a heavy one and a banned shortcut.
+pub fn ring_edges() -> List<Edge> {
+  [
+    Edge { a: 0, b: 1, rule: :required },
+    Edge { a: 1, b: 2, weight: 3 },
+    Edge { a: 2, b: 3 },
+    Edge { a: 3, b: 0 },
+    Edge { a: 0, b: 2, rule: :banned },
+  ]
+}
+
+// Five nodes in three pieces, which leave nothing to chance.
+pub fn scattered_edges() -> List<Edge> {
+  [Edge { a: 0, b: 1 }, Edge { a: 1, b: 2, rule: :banned }, Edge { a: 2, b: 3, rule: :required }]
+}
+
+// Runs on from the first of the numbers that the sampler hasn't used.
+pub fn run_on(edit sampler: Sampler, budget: Size, numbers: [Int]) -> Forest? {
+  var next = sampler.progress().numbers_used
+  sampler.run(budget, _ => {
+    next += 1
+    numbers[next - 1]
+  })
+}
+
+// All that a sampler shows.
+pub data View { progress: Progress, settled: List<Int>, walk: List<Int> }
+
+pub fn view(sampler: Sampler) -> View {
+  View { progress: sampler.progress(), settled: sampler.settled(), walk: sampler.walk() }
+}

@@ -2,11 +2,14 @@
 // work out exact chances can only afford tiny graphs and weights, and these carry on from there.
 
 import random
-import spanning { Edge, Graph, Sampler }
+import spanning { Edge, Graph, Progress, Sampler }
 import ./model { Bits, Small }
 
 // `limits` has the limit that each step's number was drawn below, or none if it needed no number.
-data Trace { limits: List<Int?>, edges: List<Int>? }
+// `frames` has what there is to see after each step.
+data Trace { limits: List<Int?>, frames: List<Frame>, edges: List<Int>? }
+
+data Frame { settled: List<Int>, walk: List<Int> }
 
 const max_steps = 5000
 
@@ -22,11 +25,11 @@ fn plain_wilson(node_count: Size, edges: [Edge], seed: Int) -> Trace {
   totals = exits.map(leaving => leaving.sum(number => edges[number].weight))
   var tree = heaviest_of_each_piece(model.piece_labels(node_count, edges), groups, totals)
   var used = numbers.filter(number => edges[number].rule == :required)
-  var rng = random.new(seed), limits = List<Int?>()
+  var rng = random.new(seed), limits = List<Int?>(), frames = List<Frame>()
   for start in Set.of(groups) {
     var visited: List<Int> = [start], crossed = List<Int>(), at = start
     while not tree.has(at) {
-      if limits.size > max_steps { return Trace { limits, edges: none } }
+      if limits.size > max_steps { return Trace { limits, frames, edges: none } }
       limits.push(totals[at])
       number = edge_holding(rng.below(totals[at]), exits[at], edges)
       at = groups[edges[number].a] + groups[edges[number].b] - at
@@ -35,15 +38,21 @@ fn plain_wilson(node_count: Size, edges: [Edge], seed: Int) -> Trace {
       first_visit = visited.find(at) else panic("it was just added")
       crossed.truncate(first_visit)
       visited.truncate(first_visit + 1)
+      frames.push(Frame { settled: used, walk: crossed })
     }
 
     // Attaching each edge is a step, and so is moving on to the next group.
     limits.grow_by(crossed.size + 1, none)
-    used.extend(crossed)
+    while crossed.pop() is some(number) {
+      used.push(number)
+      frames.push(Frame { settled: used, walk: crossed })
+    }
+
+    frames.push(Frame { settled: used, walk: [] })
     tree.extend(visited)
   }
 
-  Trace { limits, edges: used.sorted() }
+  Trace { limits, frames, edges: used.sorted() }
 }
 
 fn heaviest_of_each_piece(pieces: [Int], groups: [Int], totals: [Int]) -> Set<Int> {
@@ -65,10 +74,12 @@ fn edge_holding(ticket: Int, numbers: [Int], edges: [Edge]) -> Int {
 }
 
 // Each call has to ask for the numbers of exactly the next `budget` steps, and the forest has to
-// come from the call that takes the last step.
+// come from the call that takes the last step. After each call, the sampler has to show the plain
+// version's state.
 fn expect_plain_steps(graph: Graph, seed: Int, budget: Size) {
   trace = plain_wilson(graph.node_count(), graph.edges(), seed)
   var rng = random.new(seed), sampler = Sampler.new(graph)
+  pieces = Set.of(model.piece_labels(graph.node_count(), graph.edges()))
   for first in 0..trace.limits.size by budget {
     is_last = first + budget >= trace.limits.size
     if is_last and trace.edges is none { return }
@@ -81,6 +92,16 @@ fn expect_plain_steps(graph: Graph, seed: Int, budget: Size) {
 
     expect asked == trace.limits[first..].first_items(budget).filter_map(limit => limit)
     expect forest?.edges == if is_last { trace.edges } else { none }
+
+    steps = min(first + budget, trace.limits.size)
+    frame = trace.frames[steps - 1]
+    expect sampler.settled() == frame.settled and sampler.walk() == frame.walk
+    expect sampler.progress() == Progress {
+      steps,
+      numbers_used: trace.limits[..steps].count(limit => limit is not none),
+      settled_edges: frame.settled.size,
+      total_edges: graph.node_count() - pieces.size,
+    }
   }
 }
 
