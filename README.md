@@ -38,6 +38,8 @@ demo/main.stet draws and solves a maze. Build it with `stet build demo/main.stet
 | `sampler.progress()` | The counts of `steps`, `numbers_used` and `settled_edges`, and the `total_edges` that the forest will have. |
 | `sampler.settled(after = 0)` | The edges that are sure to be in the forest, leaving out the first `after`. The required ones come first, in ascending order, and then the others as they were attached. |
 | `sampler.walk()` | The edges that the present walk has crossed and that aren't yet erased or attached, in the order crossed. |
+| `sampler.save()` | The sampler as bytes, at most 200 plus 8 for each node. |
+| `Sampler.restore(bytes, graph)` | A sampler that goes on as the saved one would have. It fails with the `BadSave` `:damaged`, or else `:another_graph`. |
 | `spanning.sample(graph, below)` | Returns a `Forest`, however many steps that takes. |
 | `forest.edges`, `.roots`, `.places` | The edges that are used, the root of each connected piece, and each node's root, depth and link to its parent. |
 | `forest.path(from, to)`, `.has_edge(number)`, `.is_tree()` | The edges between two nodes, whether an edge is used, and whether there's just one tree. |
@@ -52,6 +54,8 @@ demo/main.stet draws and solves a maze. Build it with `stet build demo/main.stet
 **Looking** takes no step and no number, and its time depends only on how much it returns. The settled edges only grow at their end, so a frame can draw just `sampler.settled(after: drawn)`.
 
 **Giving up because of what you see can favor some trees.** If you start again whenever the walk grows long, or too few edges are settled, the trees that you keep no longer have the right chances. To keep them right, finish every sample, or give up only at a number of steps that you chose beforehand.
+
+**A save** holds neither the graph nor your random numbers. To restore it, give a graph with the same node count and an equal list of edges. Its roots may differ, and the forest then has the new ones. Saving and restoring take time in proportion to the graph's size, however many steps were taken. Later versions will read today's saves.
 
 **Speed.** A 1000 by 1000 grid takes about a second, and the chances of a 100-node piece from 0.02 to 5 seconds, as the weights grow (bench/main.stet). `max_nodes` doesn't limit the number of pieces or edges, and with huge weights, 100,000 edges add about 6 seconds. Sampling takes about 150 bytes for each node, even one with no edges, so limit a node count that comes from outside.
 

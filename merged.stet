@@ -103,6 +103,13 @@ internal fn Merged.group_count(self) -> Size { @table.group_count() }
 
 internal fn Merged.exits_of(self, group: Size) -> [Exit] { @table.exits_of(group) }
 
+// Returns the groups at an edge's ends, or none unless it's an optional edge between two groups.
+internal fn Merged.groups_joined_by(self, edges: [Edge], number: u32) -> (Size, Size)? {
+  edge = try edges.get(number)
+  (a, b) = (@group_of[edge.a], @group_of[edge.b])
+  if edge.rule == :optional and a != b { (a, b) } else { none }
+}
+
 // Whether the group is an anchor, or is at an end of one of the chosen edges.
 internal spec fn Merged.is_reached(self, chosen: [u32], group: Int) -> Bool {
   (any anchor in @anchors { anchor == group }) or any number in chosen {

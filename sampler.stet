@@ -5,6 +5,7 @@ part proofs/pausing
 import ./forest { Forest, keeps_roots }
 import ./graphs { Graph, are_kept, has_a_way_out, walks_span }
 import ./merged { Merged }
+import ./saves { Count, Save, fingerprint }
 import ./walker { Stage, Walker }
 
 // One sample in progress. All of its state is here, so a copy goes on just as the original would.
@@ -21,8 +22,6 @@ pub type Sampler {
   claim is_possible(@graph.merged, @history)
     and @walker.stage() == replayed(@graph.merged, @history)
 
-pub type Count = Int where it >= 0
-
 // How far a sample has come. A step that failed isn't counted, and nor is its number.
 pub data Progress {
   steps: Count,
@@ -37,6 +36,18 @@ pub data BadNumber { number: Int, limit: Int }
 
 pub BadNumber is Shown {
   fn text(self) -> Text { "the random number {@number} isn't in 0..{@limit}" }
+}
+
+// Why a save was refused.
+pub type BadSave = damaged | another_graph
+
+pub BadSave is Shown {
+  fn text(self) -> Text {
+    match self {
+      :damaged => "the bytes aren't a whole, undamaged save of a sampler"
+      :another_graph => "the save is of a graph with other nodes or edges"
+    }
+  }
 }
 
 pub fn Sampler.new(graph: Graph) -> Sampler {
@@ -106,6 +117,37 @@ pub fn Sampler.settled(self, after: Count = 0) -> List<Size> {
 // Returns the edges that the present walk has crossed and that aren't yet erased or attached, in
 // the order that they were crossed.
 pub fn Sampler.walk(self) -> List<Size> { @walker.path.map(move => Size(move.edge)) }
+
+// Returns at most 200 bytes plus 8 for each node. They hold neither the graph nor a generator.
+pub fn Sampler.save(self) -> List<u8> {
+  save = Save {
+    fingerprint: fingerprint(@graph.node_count(), @graph.edges()),
+    steps: @steps,
+    numbers_used: @numbers_used,
+    start: @walker.start(),
+    walk: @walker.path.map(move => move.edge),
+    chosen: @walker.chosen,
+  }
+
+  save.encode()
+}
+
+// Returns a sampler that goes on as the saved one would have. The graph has to have the same nodes
+// and edges, but may have other roots. Any bytes are safe to give it.
+pub fn Sampler.restore(saved: [u8], graph: Graph) -> Sampler fails BadSave {
+  save = Save.decode(saved) else fail :damaged
+  if save.fingerprint != fingerprint(graph.node_count(), graph.edges()) { fail :another_graph }
+
+  walker = Walker.restore(graph.merged, graph.edges(), save.chosen, save.start, save.walk)
+    else fail :damaged
+  Sampler {
+    graph,
+    walker,
+    steps: save.steps,
+    numbers_used: save.numbers_used,
+    history: proof_only([]),
+  }
+}
 
 fn Sampler.advance<E>(edit self, budget: Size, below: fn(Int) -> Int fails E) {
   claim identical(@graph, old @graph)

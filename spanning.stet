@@ -6,9 +6,10 @@ import ./chances
 import ./forest
 import ./graphs
 import ./sampler
+import ./saves
 import ./wiring
 
-pub type Count = sampler.Count
+pub type Count = saves.Count
 
 pub type Edge = wiring.Edge
 pub type Rule = wiring.Rule
@@ -18,6 +19,7 @@ pub type Problem = graphs.Problem
 pub type Sampler = sampler.Sampler
 pub type Progress = sampler.Progress
 pub type BadNumber = sampler.BadNumber
+pub type BadSave = sampler.BadSave
 
 pub type Forest = forest.Forest
 pub type Place = forest.Place

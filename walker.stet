@@ -40,7 +40,43 @@ internal fn Walker.new(merged: Merged) -> Walker {
   Walker { at: 0, path: [], chosen: [], marks }
 }
 
+// Attaches the chosen edges, and then walks from `start`. These may be forged, so it returns none
+// unless they make trees and a loop-free walk that the algorithm can go on from.
+internal fn Walker.restore(
+  merged: Merged,
+  edges: [Edge],
+  chosen: [u32],
+  start: Size,
+  walk: [u32],
+) -> Walker? {
+  var walker = Walker.new(merged)
+  for number in chosen {
+    (a, b) = try merged.groups_joined_by(edges, number)
+    if walker.marks[a].is_attached == walker.marks[b].is_attached { return none }
+    walker.marks[a].is_attached = true
+    walker.marks[b].is_attached = true
+    walker.chosen.push(number)
+  }
+
+  if start > walker.marks.size { return none }
+  if not walker.marks[..start].all(mark => mark.is_attached) { return none }
+  walker.at = start
+  for index, number in walk {
+    (a, b) = try merged.groups_joined_by(edges, number)
+    if (walker.at != a and walker.at != b) or walker.marks[walker.at].is_attached { return none }
+    walker.cross(number, u32(if walker.at == a { b } else { a }))
+    if walker.path.size <= index { return none }  // That closed a loop.
+  }
+
+  walker
+}
+
 internal fn Walker.is_done(self) -> Bool { @at == @marks.size }
+
+// The group that the present walk began at.
+internal fn Walker.start(self) -> Size {
+  if @path.first() is some(first) { first.from } else { @at }
+}
 
 // If the next step is a random move, returns the limit that its number has to be below.
 internal fn Walker.limit(self, merged: Merged) -> Int? {
@@ -64,15 +100,19 @@ internal fn Walker.move(edit self, merged: Merged, number: Int) {
   spec before = self
   proof pigeonhole_in_range(@path, move => Int(move.from), 0, @marks.size)
   exit = pick(merged.exits_of(@at), number)
-  @marks[@at].path_index = u32(@path.size)
-  @path.push(Move { from: u32(@at), edge: exit.edge })
-  @at = exit.target
-
-  index = @marks[@at].path_index
-  if @path.get(index)?.from == exit.target { @path.truncate(index) }
+  @cross(exit.edge, exit.target)
   spec taken = Move { from: u32(before.at), edge: exit.edge }
   proof weight_is_share(merged.edges, merged.group_of, before.at, exit.edge, number)
   prove @path == without_loop(before.path + [taken], @at)
+}
+
+inline fn Walker.cross(edit self, edge: u32, target: u32) {
+  @marks[@at].path_index = u32(@path.size)
+  @path.push(Move { from: u32(@at), edge })
+  @at = target
+
+  index = @marks[@at].path_index
+  if @path.get(index)?.from == target { @path.truncate(index) }
 }
 
 // Attaches the path's last move, or with no path left, goes on to the next group.

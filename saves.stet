@@ -1,0 +1,64 @@
+// The bytes of a save: a checksum, and then a `Save`. Later versions have to read them, so the
+// checksum and the fingerprint can't change, and saved/ records the `Save`'s fields.
+
+import bytes { Bytes }
+import crc
+import sha256
+import ./wiring { Edge, Rule }
+
+pub type Count = Int where it >= 0
+
+// The edges are packed in at most 4 bytes each, and there are fewer of them than nodes.
+internal data Save {
+  fingerprint: [u8; 32],
+  steps: Count,
+  numbers_used: Count,
+  // The group that the present walk began at, and the edges that it has crossed.
+  start: Size,
+  walk: List<u32>,
+  // The edges that have been attached, in order.
+  chosen: List<u32>,
+}
+
+Save is Bytes
+
+const checksum_size = 8
+
+internal fn Save.encode(self) -> List<u8> {
+  body = bytes.encode(self)
+  var encoded = List<u8>()
+  encoded.put_le64(crc.crc64(0, body))
+  encoded.extend(body)
+  encoded
+}
+
+// The checksum always shows a changed byte. The body says where it ends, which shows bytes that are
+// missing or extra.
+internal fn Save.decode(encoded: [u8]) -> Save? {
+  checksum = try encoded.le64(0)
+  body = encoded[checksum_size..]
+  if crc.crc64(0, body) != checksum { return none }
+  bytes.try_decode<Save>(body)
+}
+
+// Stands for a graph, apart from its roots. A checksum wouldn't do, since it's easy to find two
+// lists of weights that have the same one.
+internal fn fingerprint(node_count: Size, edges: [Edge]) -> [u8; 32] {
+  var hash = sha256.Sha256.new(), fields = [u8(0); 25]
+  hash.add(u64(node_count).le_bytes())
+  for edge in edges {
+    fields.store_le64(0, u64(edge.a))
+    fields.store_le64(8, u64(edge.b))
+    fields.store_le64(16, u64(edge.weight))
+    fields[24] = code_of(edge.rule)
+    hash.add(fields)
+  }
+
+  hash.digest()
+}
+
+table code_of(rule: Rule) -> u8 {
+  :optional => 0
+  :required => 1
+  :banned   => 2
+}

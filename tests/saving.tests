@@ -1,0 +1,169 @@
+import codec
+import random
+import spanning { BadNumber, BadSave, Edge, Graph, Sampler }
+import ./model { Small, run_on, view }
+
+const ring_numbers: List<Int> = [3, 0, 3, 1]
+
+fn ring() -> Graph { Graph.new(4, model.ring_edges()) }
+
+fn ring_after(steps: Size) -> Sampler {
+  var sampler = Sampler.new(ring())
+  _ = run_on(edit sampler, steps, ring_numbers)
+  sampler
+}
+
+test "a restored sampler shows what the saved one did, and goes on from there" {
+  root = each(0, 3)
+  graph = Graph.new(4, model.ring_edges(), roots: [root])
+  var sampler = Sampler.restore(ring_after(4).save(), graph)
+  expect sampler.progress().steps == 4 and sampler.progress().numbers_used == 3
+  expect sampler.settled() == [0] and sampler.walk() == [2]
+
+  forest = run_on(edit sampler, 100, ring_numbers)
+  expect forest?.edges == [0, 2, 3] and forest?.roots == [root]
+  expect sampler.progress().steps == 9
+}
+
+test "the same steps give the same bytes, after pauses, a failure or restoring" {
+  saved = ring_after(4).save()
+  var sampler = Sampler.new(ring())
+  for _ in 0..4 { _ = run_on(edit sampler, 1, ring_numbers) }
+
+  expect sampler.run(1, _ => 2) fails BadNumber { number: 2, limit: 2 }
+  expect sampler.save() == saved
+  expect Sampler.restore(saved, ring()).save() == saved
+}
+
+test "a finished sampler is restored as finished, and asks for no number" {
+  var sampler = Sampler.new(Graph.new(5, model.scattered_edges()))
+  _ = run_on(edit sampler, 6, [0])
+  var restored = Sampler.restore(sampler.save(), Graph.new(5, model.scattered_edges()))
+  expect restored.is_done() and view(restored) == view(sampler)
+
+  forest = run_on(edit restored, 100, [])
+  expect forest?.edges == [0, 2] and forest?.roots == [0, 2, 4]
+  expect Sampler.restore(Sampler.new(Graph.new(0, [])).save(), Graph.new(0, [])).is_done()
+}
+
+// One sampler is restored after every step, and the other never is.
+fn expect_unaffected(graph: Graph, rerooted: Graph, seed: Int) {
+  var rng = random.new(seed), plain = Sampler.new(graph)
+  var other_rng = random.new(seed), other = Sampler.new(graph)
+  loop {
+    saved = other.save()
+    expect saved == plain.save() and saved.size <= 200 + 8 * graph.node_count()
+    other = Sampler.restore(saved, rerooted)
+    expect view(other) == view(plain) and other.is_done() == plain.is_done()
+
+    forest = other.run(1, limit => other_rng.below(limit))
+    expect forest?.edges == plain.run(1, limit => rng.below(limit))?.edges
+    if forest is some(finished) {
+      expect finished.roots == rerooted.roots() and rng.next() == other_rng.next()
+      return
+    }
+  }
+}
+
+test "restoring after every step changes nothing but the roots" (small: Small, seed: Int) {
+  graph = small.graph() else return
+  expect_unaffected(graph, Graph.new(small.node_count(), small.edges(), [small.last_node]), seed)
+}
+
+test "nor does it in a maze" {
+  edges = model.grid(12, 12)
+  expect_unaffected(Graph.new(144, edges), Graph.new(144, edges, roots: [143]), 1)
+}
+
+// Each of these differs from the ring in one way.
+fn other_graphs() -> List<Graph> {
+  edges = model.ring_edges()
+  var graphs: List<Graph> = [
+    Graph.new(5, edges),
+    Graph.new(4, edges[..4]),
+    Graph.new(4, edges + [Edge { a: 0, b: 0, rule: :banned }]),
+    Graph.new(4, [edges[0], edges[1], edges[3], edges[2], edges[4]]),
+  ]
+
+  for (number, edge) in [
+    (1, Edge { ..edges[1], weight: 4 }),
+    (1, Edge { ..edges[1], weight: 3 + (1 << 56) }),
+    (1, Edge { ..edges[1], a: 0 }),
+    (1, Edge { ..edges[1], b: 3 }),
+    (1, Edge { ..edges[1], a: 2, b: 1 }),
+    (0, Edge { ..edges[0], rule: :optional }),
+    (4, Edge { ..edges[4], rule: :optional }),
+    (4, Edge { ..edges[4], rule: :required }),
+    (4, Edge { ..edges[4], weight: 2 }),
+  ] {
+    var changed = copy edges
+    changed[number] = edge
+    graphs.push(Graph.new(4, changed))
+  }
+
+  graphs
+}
+
+test "a save is refused on another graph" {
+  saved = ring_after(4).save()
+  for graph in other_graphs() { expect Sampler.restore(saved, graph) fails :another_graph }
+}
+
+test "a save that's cut short, lengthened or changed is damaged, whatever the graph" {
+  saved = ring_after(4).save()
+  for graph in [ring()] + other_graphs() {
+    expect Sampler.restore(saved + [0], graph) fails :damaged
+    for at, byte in saved {
+      expect Sampler.restore(saved[..at], graph) fails :damaged
+
+      var changed = copy saved
+      for flipped in 1..=255 {
+        changed[at] = byte ^ u8(flipped)
+        expect Sampler.restore(changed, graph) fails :damaged
+      }
+    }
+  }
+}
+
+test "bytes that aren't a save are damaged" (noise: List<u8>) {
+  expect Sampler.restore(noise, ring()) fails :damaged
+}
+
+expect "{BadSave.damaged}" == "the bytes aren't a whole, undamaged save of a sampler"
+expect "{BadSave.another_graph}" == "the save is of a graph with other nodes or edges"
+
+test "a save doesn't grow with the steps" {
+  heavy = 1_000_000_000_000
+  graph = Graph.new(4, [
+    Edge { a: 0, b: 1, weight: heavy },
+    Edge { a: 2, b: 3, weight: heavy },
+    Edge { a: 1, b: 2 },
+  ])
+
+  var sampler = Sampler.new(graph)
+  expect sampler.run(10_000_000, _ => 0) is none
+  expect sampler.save().size <= 232
+  expect Sampler.restore(sampler.save(), graph).progress().steps == 10_000_000
+}
+
+// The first version wrote these bytes, and users have others like them. Never change them.
+test "the first version's save of a ring is read" {
+  saved = codec.from_hex(
+    "f79151f4d56ce2cd862c4b434bf4613682019df7fe4103040141020658207f214bb7f5357cc05dce452c871bbd"
+      + "747b9a543da813083019c29411d2027a12"
+  ) else panic("it's hex")
+  expect view(Sampler.restore(saved, ring())) == view(ring_after(6))
+}
+
+test "so is its save of a maze" {
+  saved = codec.from_hex(
+    "26717e226e3749dc862c4b434bf4613682019df7fe521618406766653d3b3a13001902031a1c1d0519db0107e9"
+      + "1829210048006f007000980099009a007400760078007900530054002e00560057007f008000a800cf00f600"
+      + "1d011c011a01400167018e01b501dc01db010102280227024d02740275027602500252027a02790219f40158"
+      + "20dc2e5b2019094f14a4107ebb868d5e25d6e42c90a22f17b6e9faed938b5fa252"
+  ) else panic("it's hex")
+  graph = Graph.new(400, model.grid(20, 20))
+  var rng = random.new(7), sampler = Sampler.new(graph)
+  _ = sampler.run(500, limit => rng.below(limit))
+  expect view(Sampler.restore(saved, graph)) == view(sampler)
+}
