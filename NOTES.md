@@ -29,3 +29,4 @@
 - A save takes at most 200 bytes plus 8 for each node. The same graph, numbers and count of steps give the same bytes.
 - Restoring repeats no walk, and takes its roots from the graph that it's given. It refuses damaged bytes first, and then a save whose node count or list of edges differs.
 - A forged save whose edges break the graph's rules is refused as damaged.
+- The counts of steps and numbers stop at 2^63 - 1, which only a forged save can reach.

@@ -57,6 +57,8 @@ demo/main.stet draws and solves a maze. Build it with `stet build demo/main.stet
 
 **A save** holds neither the graph nor your random numbers. To restore it, give a graph with the same node count and an equal list of edges. Its roots may differ, and the forest then has the new ones. Saving and restoring take time in proportion to the graph's size, however many steps were taken. Later versions will read today's saves.
 
+**A stranger's save** is safe to restore: it's either refused, or leads to a forest that keeps every rule. But a forger can choose which forest, and what the counts say.
+
 **Speed.** A 1000 by 1000 grid takes about a second, and the chances of a 100-node piece from 0.02 to 5 seconds, as the weights grow (bench/main.stet). `max_nodes` doesn't limit the number of pieces or edges, and with huge weights, 100,000 edges add about 6 seconds. Sampling takes about 150 bytes for each node, even one with no edges, so limit a node count that comes from outside.
 
 Random walks are slow on some graphs, even if only one tree is possible. A chain or a ring of n nodes takes about n² steps, which is 3 minutes for 100,000 nodes. Heavy clusters joined by light edges take about as many steps as the ratio of their weights, so a chain of four nodes with weights 10^12, 1 and 10^12 takes hours. Requiring an edge that every tree needs saves that time, and changes no chance. Use a budget for a graph that isn't your own.

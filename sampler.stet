@@ -182,15 +182,19 @@ fn Sampler.step<E>(edit self, below: fn(Int) -> Int fails E) {
     proof has_a_way_out(@graph, @walker.at)
     number = ask(limit, below)
     @walker.move(@graph.merged, number)
-    @numbers_used += 1
+    @numbers_used = next_count(@numbers_used)
     @history = proof_only(@history + [some(number)])
   } else {
     @walker.attach(proof_only(@graph.merged))
     @history = proof_only(@history + [none])
   }
 
-  @steps += 1
+  @steps = next_count(@steps)
 }
+
+// Real steps would take centuries to reach the largest Int, but a forged save can start there, and
+// has to go on. Refusing large counts instead would let a sampler write a save that's refused.
+fn next_count(count: Count) -> Count { count.saturating_add(1) }
 
 // Claims can't name `below`, so they name this, and proved.stet shows that no call goes round it.
 internal fn ask<E>(limit: Int, below: fn(Int) -> Int fails E) -> Int fails E | BadNumber {
