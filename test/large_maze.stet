@@ -1,0 +1,51 @@
+// Watches a 1000 by 1000 maze every 1,000 steps, and goes on from a save every 5 million.
+
+import random
+import spanning { Edge, Graph, Sampler }
+
+const side = 1000
+
+fn main() {
+  graph = Graph.new(side * side, doors())
+  var rng = random.new(1), sampler = Sampler.new(graph), collected = List<Size>(), saves = 0
+  var whole_rng = random.new(1)
+  whole = spanning.sample(graph, limit => whole_rng.below(limit))
+
+  start = Clock.monotonic()
+  loop {
+    result = sampler.run(1000, limit => rng.below(limit))
+    progress = sampler.progress()
+    collected.extend(sampler.settled(after: collected.size))
+    if progress.settled_edges != collected.size or progress.total_edges != side * side - 1 {
+      panic("the counts are wrong: {progress}")
+    }
+
+    if result is some(maze) {
+      if maze != whole { panic("the maze isn't the one that's made with no pauses") }
+      break
+    }
+
+    if progress.steps % 5_000_000 == 0 {
+      saved = sampler.save()
+      if saved.size > 200 + 8 * side * side { panic("a save takes {saved.size} bytes") }
+      sampler = Sampler.restore(saved, graph)
+      saves += 1
+    }
+  }
+
+  time = Clock.monotonic() - start
+  Console.print("{sampler.progress().steps} steps and {saves} saves in {time}")
+  if collected.sorted() != whole.edges { panic("the settled edges aren't the maze's") }
+  if saves == 0 { panic("it was never saved") }
+  if time > 60s { panic("it should take seconds") }
+}
+
+fn doors() -> List<Edge> {
+  var edges = List<Edge>()
+  for node in 0..side * side {
+    if node % side > 0 { edges.push(Edge { a: node - 1, b: node }) }
+    if node >= side { edges.push(Edge { a: node - side, b: node }) }
+  }
+
+  edges
+}
