@@ -63,6 +63,42 @@ demo/main.stet draws and solves a maze. Build it with `stet build demo/main.stet
 
 Random walks are slow on some graphs, even if only one tree is possible. A chain or a ring of n nodes takes about n² steps, which is 3 minutes for 100,000 nodes. Heavy clusters joined by light edges take about as many steps as the ratio of their weights, so a chain of four nodes with weights 10^12, 1 and 10^12 takes hours. Requiring an edge that every tree needs saves that time, and changes no chance. Use a budget for a graph that isn't your own.
 
+## Stopping in one run and finishing in another
+Save your generator with the sampler. If you seeded it again instead, it would repeat numbers that the walks have used, which gives another tree and can skew the chances.
+
+Each run of this program takes 20 steps. The last one prints the tree that a single run would have made. If your package.stet limits what the program may use, `stet needs --fix` allows its file.
+
+```stet
+import bytes { Bytes }
+import io
+import random
+import you/spanning { Edge, Graph, Sampler }
+
+// One file holds both, so that a crash can't leave them out of step.
+data Paused is Bytes { sampler: List<u8>, rng: random.Rng }
+
+const file: Path = "paused.bin"
+
+fn main() {
+  ring = Graph.new(10, List.filled_by(10, node => Edge { a: node, b: (node + 1) % 10 }))
+  var rng = random.new(7), sampler = Sampler.new(ring)
+  if io.exists(file) {
+    paused = bytes.try_decode<Paused>(io.read(file)) else fail spanning.BadSave.damaged
+    sampler = Sampler.restore(paused.sampler, ring)
+    rng = paused.rng
+  }
+
+  tree = sampler.run(20, limit => rng.below(limit))
+  io.save(file, bytes.encode(Paused { sampler: sampler.save(), rng }))
+  if tree is some(finished) {
+    Console.print("Finished with {finished.edges}")
+  } else {
+    Console.print("Paused after {sampler.progress().steps} steps")
+  }
+}
+```
+A save's checksum only covers the sampler's own bytes, and not the generator's.
+
 ## How sure it is
 **Proved**
 - Each connected piece gets one tree, which joins all of its nodes, has no loop, and has one fewer edge than it has nodes. Its root is the one that you named, or else its lowest node.
