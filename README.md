@@ -28,7 +28,7 @@ fn main() {
   Console.print("{spanning.edge_chances(graph)}")  // [1, 6/7, 4/7, 4/7, 0]
 }
 ```
-demo/main.stet draws and solves a maze. Build it with `stet build demo/main.stet -o tmp/demo`, and run `tmp/demo`, with a seed if you like.
+demo/main.stet draws a maze half made, with its walk marked, and then solves it. Build it with `stet build demo/main.stet -o tmp/demo`, and run `tmp/demo`, with a seed if you like.
 
 | Call | What it does |
 |-|-|

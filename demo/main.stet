@@ -1,8 +1,8 @@
-// Makes a maze a little at a time and draws its solution, then rates the cables of a small network.
-// Give it a whole number to get a different maze.
+// Makes a maze a little at a time, draws it half made and then solved, and rates the cables of a
+// small network. Give it a whole number to get a different maze.
 
 import random
-import spanning { Edge, Forest, Graph, Rule, Sampler }
+import spanning { Edge, Graph, Rule, Sampler }
 
 const width = 19
 const height = 9
@@ -22,15 +22,29 @@ fn main() -> u8 {
 fn show_maze(seed: Int) {
   graph = Graph.new(width * height, doors())
   var rng = random.new(seed), sampler = Sampler.new(graph), pauses = 0
+  while not sampler.is_done() and not is_half_made(sampler) {
+    _ = sampler.run(1, limit => rng.below(limit))
+  }
+
+  Console.print("A maze, half made after {sampler.progress().steps} steps, with its walk:")
+  Console.print(drawing(graph, sampler.settled(), sampler.walk(), "▒▒"))
+
   loop {
     if sampler.run(100, limit => rng.below(limit)) is some(maze) {
-      Console.print("A maze, made with {pauses} pauses:")
-      Console.print(drawing(graph, maze))
+      solution = maze.path(0, exit) else panic("the maze is all one piece")
+      Console.print("\nThe same maze, finished with {pauses} more pauses:")
+      Console.print(drawing(graph, maze.edges, solution, "··"))
       return
     }
 
     pauses += 1  // A game would draw a frame here.
   }
+}
+
+// It waits for a walk, so that there's one to draw.
+fn is_half_made(sampler: Sampler) -> Bool {
+  progress = sampler.progress()
+  2 * progress.settled_edges >= progress.total_edges and not sampler.walk().is_empty()
 }
 
 // Each cell is a node. The heavier doors between columns make for long, level corridors.
@@ -56,15 +70,14 @@ fn rule_to_left(x: Int, y: Int) -> Rule {
   if x == width / 2 { :banned } else { :optional }
 }
 
-fn drawing(graph: Graph, maze: Forest) -> Text {
-  solution = maze.path(0, exit) else panic("the maze is all one piece")
+fn drawing(graph: Graph, open: [Size], marked: [Size], mark: Str) -> Text {
   var rows = List.filled(2 * height + 1, List<Text>.filled(2 * width + 1, "██"))
-  for number in maze.edges {
+  for number in open + marked {
     edge = graph.edges()[number]
     (x1, y1, x2, y2) = (edge.a % width, edge.a / width, edge.b % width, edge.b / width)
     for (x, y) in [(2 * x1, 2 * y1), (x1 + x2, y1 + y2), (2 * x2, 2 * y2)] {
       edit tile = rows[y + 1][x + 1]
-      if solution.has(number) { tile = "··" } else if tile == "██" { tile = "  " }
+      if marked.has(number) { tile = mark } else if tile == "██" { tile = "  " }
     }
   }
 
