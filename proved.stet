@@ -23,7 +23,7 @@ pub fn budgets_agree(graph: Graph, numbers: [Int], budgets: [Size], others: [Siz
 }
 
 fn run_in_stages(edit paused: Sampler, budgets: [Size], numbers: [Int]) -> Forest? {
-  proved require paused.numbers() == []
+  proved require paused.began_afresh() and paused.numbers() == []
 
   claim if succeeds and result is some(forest) {
     paused.is_sample_of(old paused.graph, numbers, forest)
@@ -31,7 +31,7 @@ fn run_in_stages(edit paused: Sampler, budgets: [Size], numbers: [Int]) -> Fores
 
   var used: Size = 0
   for budget in budgets {
-    invariant paused.numbers() == numbers[..used]
+    invariant paused.began_afresh() and paused.numbers() == numbers[..used]
 
     if run_on(edit paused, budget, numbers, edit used) is some(forest) { return forest }
   }
@@ -49,6 +49,7 @@ fn run_on(edit paused: Sampler, budget: Size, numbers: [Int], edit used: Size) -
   claim terminates
 
   claim identical(paused.graph, old paused.graph)
+  claim paused.began_afresh() == (old paused).began_afresh()
   claim if succeeds and result is some(forest) { paused.has_made(forest) }
   claim old used <= used <= numbers.size
   claim if fails BadNumber(_) {

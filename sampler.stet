@@ -14,13 +14,17 @@ pub type Sampler {
   walker: Walker,
   steps: Count,
   numbers_used: Count,
-  // The number that each step was given, or none if it needed none.
+  // Where it was when it was made or restored.
+  origin: ProofOnly<Origin>,
+  // The number that each step since then was given, or none if it needed none.
   history: ProofOnly<List<Int?>>,
 }
   claim @walker.is_sound(@graph.merged)
   // The state depends on the graph and the steps, and not on how calls divided them.
-  claim is_possible(@graph.merged, @history)
-    and @walker.stage() == replayed(@graph.merged, @history)
+  claim is_possible(@graph.merged, @origin.stage, @history)
+    and @walker.stage() == replayed(@graph.merged, @origin.stage, @history)
+  claim @steps == min(@origin.steps + @history.size, Int.max_value())
+  claim @numbers_used == min(@origin.numbers_used + numbers_in(@history).size, Int.max_value())
 
 // How far a sample has come. A step that failed isn't counted, and nor is its number.
 pub data Progress {
@@ -52,9 +56,18 @@ pub BadSave is Shown {
 
 pub fn Sampler.new(graph: Graph) -> Sampler {
   claim identical(result.graph, graph) and result.history == []
+  claim result.began_afresh()
 
   walker = Walker.new(graph.merged)
-  Sampler { graph, walker, steps: 0, numbers_used: 0, history: proof_only([]) }
+  spec origin = Origin { stage: walker.stage(), steps: 0, numbers_used: 0 }
+  Sampler {
+    graph,
+    walker,
+    steps: 0,
+    numbers_used: 0,
+    origin: proof_only(origin),
+    history: proof_only([]),
+  }
 }
 
 // Takes up to `budget` steps. Returns the forest once it's finished, or none if the budget ends
@@ -65,7 +78,7 @@ pub fn Sampler.new(graph: Graph) -> Sampler {
 // can still be resumed.
 pub fn Sampler.run<E>(edit self, budget: Size, below: fn(Int) -> Int fails E) -> Forest?
     fails E | BadNumber {
-  claim identical(@graph, old @graph)
+  claim identical(@graph, old @graph) and @origin == old @origin
   claim if succeeds { (result is not none) == @is_done() }
   claim if succeeds and result is some(forest) {
     @graph.is_spanned_by(forest) and @has_made(forest)
@@ -135,22 +148,28 @@ pub fn Sampler.save(self) -> List<u8> {
 // Returns a sampler that goes on as the saved one would have. The graph has to have the same nodes
 // and edges, but may have other roots. Any bytes are safe to give it.
 pub fn Sampler.restore(saved: [u8], graph: Graph) -> Sampler fails BadSave {
+  claim never panics
+  claim terminates
+  claim if succeeds { identical(result.graph, graph) }
+
   save = Save.decode(saved) else fail :damaged
   if save.fingerprint != fingerprint(graph.node_count(), graph.edges()) { fail :another_graph }
 
   walker = Walker.restore(graph.merged, graph.edges(), save.chosen, save.start, save.walk)
     else fail :damaged
+  spec origin = Origin { stage: walker.stage(), steps: save.steps, numbers_used: save.numbers_used }
   Sampler {
     graph,
     walker,
     steps: save.steps,
     numbers_used: save.numbers_used,
+    origin: proof_only(origin),
     history: proof_only([]),
   }
 }
 
 fn Sampler.advance<E>(edit self, budget: Size, below: fn(Int) -> Int fails E) {
-  claim identical(@graph, old @graph)
+  claim identical(@graph, old @graph) and @origin == old @origin
   claim fails == ask failed _
   claim (old @history).is_prefix_of(@history) and @history.size <= (old @history).size + budget
   claim if succeeds and not @is_done() { @history.size == (old @history).size + budget }

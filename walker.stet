@@ -49,8 +49,17 @@ internal fn Walker.restore(
   start: Size,
   walk: [u32],
 ) -> Walker? {
+  proved require edges == merged.edges
+
+  claim never panics
+  claim terminates
+  claim if result is some(walker) { walker.is_sound(merged) }
+
   var walker = Walker.new(merged)
-  for number in chosen {
+  for index, number in chosen {
+    invariant walker.is_sound(merged)
+      and walker.stage() == Stage { at: 0, path: [], chosen: chosen[..index] }
+
     (a, b) = try merged.groups_joined_by(edges, number)
     if walker.marks[a].is_attached == walker.marks[b].is_attached { return none }
     walker.marks[a].is_attached = true
@@ -62,8 +71,11 @@ internal fn Walker.restore(
   if not walker.marks[..start].all(mark => mark.is_attached) { return none }
   walker.at = start
   for index, number in walk {
+    invariant walker.is_sound(merged) and walker.path.size == index
+
     (a, b) = try merged.groups_joined_by(edges, number)
     if (walker.at != a and walker.at != b) or walker.marks[walker.at].is_attached { return none }
+    proof pigeonhole_in_range(walker.path, move => Int(move.from), 0, walker.marks.size)
     walker.cross(number, u32(if walker.at == a { b } else { a }))
     if walker.path.size <= index { return none }  // That closed a loop.
   }

@@ -2,10 +2,13 @@
 
 part of sampler
 
-// Two finished samplers of one graph that were given numbers from the same sequence have the same
-// state, whatever their budgets were.
+spec data Origin { stage: Stage, steps: Int, numbers_used: Int }
+
+// Two finished samplers of one graph that began at the same stage, and were given numbers from the
+// same sequence, have the same state, whatever their budgets were.
 pub proof fn pausing_changes_nothing(one: Sampler, other: Sampler, numbers: [Int]) {
   require identical(one.graph, other.graph), one.is_done(), other.is_done()
+  require one.origin.stage == other.origin.stage
   require numbers_in(one.history).is_prefix_of(numbers),
     numbers_in(other.history).is_prefix_of(numbers)
 
@@ -13,34 +16,46 @@ pub proof fn pausing_changes_nothing(one: Sampler, other: Sampler, numbers: [Int
   claim forest_of(one.graph, one.walker.chosen) == forest_of(other.graph, other.walker.chosen)
 
   spec common = min(one.history.size, other.history.size)
-  histories_agree(one.graph.merged, one.history, other.history, numbers, common)
-  if common < one.history.size { starts_are_valid(one.graph.merged, one.history, common + 1) }
+  histories_agree(one.graph.merged, one.origin.stage, one.history, other.history, numbers, common)
+  if common < one.history.size {
+    starts_are_valid(one.graph.merged, one.origin.stage, one.history, common + 1)
+  }
+
   if common < other.history.size {
-    starts_are_valid(one.graph.merged, other.history, common + 1)
+    starts_are_valid(one.graph.merged, one.origin.stage, other.history, common + 1)
   }
 }
 
-proof fn histories_agree(merged: Merged, one: [Int?], other: [Int?], numbers: [Int], steps: Int) {
-  require is_possible(merged, one), is_possible(merged, other)
+proof fn histories_agree(
+  merged: Merged,
+  first: Stage,
+  one: [Int?],
+  other: [Int?],
+  numbers: [Int],
+  steps: Int,
+) {
+  require is_possible(merged, first, one), is_possible(merged, first, other)
   require numbers_in(one).is_prefix_of(numbers), numbers_in(other).is_prefix_of(numbers)
   require 0 <= steps <= one.size, steps <= other.size
 
   claim one[..steps] == other[..steps]
 
   if steps > 0 {
-    histories_agree(merged, one, other, numbers, steps - 1)
-    starts_are_valid(merged, one, steps)
-    starts_are_valid(merged, other, steps)
+    histories_agree(merged, first, one, other, numbers, steps - 1)
+    starts_are_valid(merged, first, one, steps)
+    starts_are_valid(merged, first, other, steps)
   }
 }
 
-proof fn starts_are_valid(merged: Merged, history: [Int?], steps: Int) {
-  require is_possible(merged, history), 0 <= steps <= history.size
+proof fn starts_are_valid(merged: Merged, first: Stage, history: [Int?], steps: Int) {
+  require is_possible(merged, first, history), 0 <= steps <= history.size
 
-  claim is_possible(merged, history[..steps])
+  claim is_possible(merged, first, history[..steps])
   claim numbers_in(history[..steps]).is_prefix_of(numbers_in(history))
 
-  if steps < history.size { starts_are_valid(merged, history[..history.size - 1], steps) }
+  if steps < history.size {
+    starts_are_valid(merged, first, history[..history.size - 1], steps)
+  }
 }
 
 spec fn numbers_in(history: [Int?]) -> [Int] {
@@ -50,11 +65,11 @@ spec fn numbers_in(history: [Int?]) -> [Int] {
 }
 
 // Whether each step came before the end, and had a number in range if and only if it needed one.
-spec fn is_possible(merged: Merged, history: [Int?]) -> Bool {
+spec fn is_possible(merged: Merged, first: Stage, history: [Int?]) -> Bool {
   if history.size == 0 { return true }
   earlier = history[..history.size - 1]
-  before = replayed(merged, earlier)
-  is_possible(merged, earlier)
+  before = replayed(merged, first, earlier)
+  is_possible(merged, first, earlier)
     and before.at < merged.table.size()
     and if history[earlier.size] is some(number) {
       before.needs_number(merged) and 0 <= number < before.limit(merged)
@@ -64,9 +79,9 @@ spec fn is_possible(merged: Merged, history: [Int?]) -> Bool {
 }
 
 // Where the plain algorithm is after these steps.
-spec fn replayed(merged: Merged, history: [Int?]) -> Stage {
-  if history.size == 0 { return Stage { at: 0, path: [], chosen: [] } }
-  before = replayed(merged, history[..history.size - 1])
+spec fn replayed(merged: Merged, first: Stage, history: [Int?]) -> Stage {
+  if history.size == 0 { return first }
+  before = replayed(merged, first, history[..history.size - 1])
   if history[history.size - 1] is some(number) {
     before.moved(merged, number)
   } else {
@@ -78,6 +93,11 @@ proof fn finished_walks_join(sampler: Sampler) {
   require sampler.walker.at == sampler.graph.merged.table.size()
 
   claim sampler.graph.is_joined_by(sampler.walker.chosen)
+}
+
+// Its history goes back to the first step of all.
+internal spec fn Sampler.began_afresh(self) -> Bool {
+  @origin == Origin { stage: Stage { at: 0, path: [], chosen: [] }, steps: 0, numbers_used: 0 }
 }
 
 // The numbers that the sampler has used so far.
@@ -94,5 +114,8 @@ internal spec fn Sampler.has_made(self, forest: Forest) -> Bool {
 
 // The sampler made this forest of the graph, from the first few of these numbers.
 internal spec fn Sampler.is_sample_of(self, graph: Graph, numbers: [Int], forest: Forest) -> Bool {
-  identical(@graph, graph) and @numbers().is_prefix_of(numbers) and @has_made(forest)
+  identical(@graph, graph)
+    and @began_afresh()
+    and @numbers().is_prefix_of(numbers)
+    and @has_made(forest)
 }
