@@ -2,7 +2,7 @@
 
 part proofs/pausing
 
-import ./forest { Forest, keeps_roots }
+import ./forest { Forest, keeps_roots, roots_are_sound }
 import ./graphs { Graph, are_kept, has_a_way_out, walks_span }
 import ./merged { Merged }
 import ./saves { Count, Save, fingerprint }
@@ -94,6 +94,17 @@ pub fn Sampler.run<E>(edit self, budget: Size, below: fn(Int) -> Int fails E) ->
   // The history gains just the numbers that were asked for and accepted, even if the call fails.
   claim numbers_in(@history) == numbers_in(old @history) + ask.calls.filter_map(call => call.result)
 
+  // The counts go up by those steps and numbers.
+  claim @steps == min(old @steps + @history.size - (old @history).size, Int.max_value())
+  claim @numbers_used
+    == min(old @numbers_used + ask.calls.filter_map(call => call.result).size, Int.max_value())
+
+  // The settled edges only grow at their end, and finish as the forest's edges.
+  claim (old self).settled_edges().is_prefix_of(@settled_edges())
+  claim if succeeds and result is some(forest) {
+    every number: Size { forest.edges.has(number) == @settled_edges().has(number) }
+  }
+
   @advance(budget, below)
   if not @is_done() { return none }
   proof finished_walks_join(self)
@@ -107,6 +118,11 @@ pub fn Sampler.is_done(self) -> Bool {
 }
 
 pub fn Sampler.progress(self) -> Progress {
+  claim never panics
+  claim result.steps == @steps and result.numbers_used == @numbers_used
+  claim result.settled_edges == @settled_edges().size
+
+  proof roots_are_sound(@graph.pieces, @graph.edges())
   Progress {
     steps: @steps,
     numbers_used: @numbers_used,
@@ -118,6 +134,10 @@ pub fn Sampler.progress(self) -> Progress {
 // Returns the edges that are sure to be in the forest, leaving out the first `after` of them. The
 // required ones come first, in ascending order, and then the others as they were attached.
 pub fn Sampler.settled(self, after: Count = 0) -> List<Size> {
+  claim never panics
+  claim result == @settled_edges()[min(after, @settled_edges().size)..]
+  claim result.all_distinct(number => number)
+
   required = @graph.required_edges
   var edges = List<Size>()
   for at in after..required.size + @walker.chosen.size {
@@ -129,7 +149,16 @@ pub fn Sampler.settled(self, after: Count = 0) -> List<Size> {
 
 // Returns the edges that the present walk has crossed and that aren't yet erased or attached, in
 // the order that they were crossed.
-pub fn Sampler.walk(self) -> List<Size> { @walker.path.map(move => Size(move.edge)) }
+pub fn Sampler.walk(self) -> List<Size> {
+  claim never panics
+  claim result.size == @walker.path.size
+    and every at, number in result { number == @walker.path[at].edge }
+  claim every number in result {
+    number < @graph.edges().size and @graph.edges()[number].rule == :optional
+  }
+
+  @walker.path.map(move => Size(move.edge))
+}
 
 // Returns at most 200 bytes plus 8 for each node. They hold neither the graph nor a generator.
 pub fn Sampler.save(self) -> List<u8> {
@@ -174,8 +203,10 @@ fn Sampler.advance<E>(edit self, budget: Size, below: fn(Int) -> Int fails E) {
   claim (old @history).is_prefix_of(@history) and @history.size <= (old @history).size + budget
   claim if succeeds and not @is_done() { @history.size == (old @history).size + budget }
   claim numbers_in(@history) == numbers_in(old @history) + ask.calls.filter_map(call => call.result)
+  claim (old @walker.chosen).is_prefix_of(@walker.chosen)
 
   for taken in 0..budget {
+    invariant (old @walker.chosen).is_prefix_of(@walker.chosen)
     invariant (old @history).is_prefix_of(@history) and @history.size == (old @history).size + taken
 
     // No number is dropped or used twice.
@@ -245,4 +276,10 @@ fn forest_of(graph: Graph, chosen: [u32]) -> Forest {
   proof keeps_roots(forest, graph.pieces, graph.wiring.edges)
   proof walks_span(graph, chosen, is_kept, forest)
   forest
+}
+
+// The claims are written in terms of this definition, which is never compiled.
+
+internal spec fn Sampler.settled_edges(self) -> [Int] {
+  @graph.required_edges.map(number => Int(number)) + @walker.chosen.map(number => Int(number))
 }
