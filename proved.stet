@@ -5,6 +5,7 @@
 import ./forest { Forest }
 import ./graphs { Graph }
 import ./sampler { BadNumber, Sampler, ask, pausing_changes_nothing }
+import ./saves { checksum_shows_change }
 import ./spanning
 
 // This holds the limit that `below` was given. A list can run out at any move, so a claim about
@@ -37,6 +38,60 @@ fn run_in_stages(edit paused: Sampler, budgets: [Size], numbers: [Int]) -> Fores
   }
 
   none
+}
+
+// A sampler that's saved and restored at every pause makes the same forest as one that never is.
+pub fn restoring_agrees(graph: Graph, numbers: [Int], budgets: [Size], others: [Size]) -> Bool {
+  claim if succeeds { result }
+
+  var one = Sampler.new(graph), other = Sampler.new(graph)
+  first = run_from_saves(edit one, budgets, numbers) else return true
+  second = run_in_stages(edit other, others, numbers) else return true
+  proof pausing_changes_nothing(one, other, numbers)
+  first == second
+}
+
+fn run_from_saves(edit paused: Sampler, budgets: [Size], numbers: [Int]) -> Forest?
+    fails OutOfNumbers | BadNumber {
+  proved require paused.began_afresh() and paused.numbers() == []
+
+  claim if succeeds and result is some(forest) {
+    paused.is_sample_of(old paused.graph, numbers, forest)
+  }
+
+  var used: Size = 0
+  for budget in budgets {
+    invariant paused.began_afresh() and paused.numbers() == numbers[..used]
+
+    var restored = round_trip(paused)
+    restored.recall(proof_only(paused))
+    paused = restored
+    if run_on(edit paused, budget, numbers, edit used) is some(forest) { return forest }
+  }
+
+  none
+}
+
+// A sampler's own save is never refused, and the restored sampler shows all that it did.
+pub fn round_trip(paused: Sampler) -> Sampler {
+  claim never panics
+  claim result.is_level_with(paused)
+  claim result.progress() == paused.progress() and result.is_done() == paused.is_done()
+  claim result.settled() == paused.settled() and result.walk() == paused.walk()
+
+  Sampler.restore(paused.save(), paused.graph) catch _ { panic("its own save was refused") }
+}
+
+// A save with any one byte changed is refused as damaged, whatever the graph.
+pub fn change_is_damage(paused: Sampler, at: Size, byte: u8, graph: Graph) -> Bool {
+  claim result
+
+  var saved = paused.save()
+  if at >= saved.size or saved[at] == byte { return true }
+  proof checksum_shows_change(saved, at, byte)
+  saved[at] = byte
+  _ = Sampler.restore(saved, graph) catch e { return e == :damaged }
+  false
 }
 
 // A sampler's history gains just the numbers that `below` returned, apart from one that it refuses.

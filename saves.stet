@@ -25,6 +25,8 @@ Save is Bytes
 const checksum_size = 8
 
 internal fn Save.encode(self) -> List<u8> {
+  claim @is_encoded_as(result)
+
   body = bytes.encode(self)
   var encoded = List<u8>()
   encoded.put_le64(crc.crc64(0, body))
@@ -35,6 +37,12 @@ internal fn Save.encode(self) -> List<u8> {
 // The checksum always shows a changed byte. The body says where it ends, which shows bytes that are
 // missing or extra.
 internal fn Save.decode(encoded: [u8]) -> Save? {
+  claim every save: Save {
+    if save.is_encoded_as(encoded) { result == save }
+  }
+
+  claim if result is not none { has_right_checksum(encoded) }
+
   checksum = try encoded.le64(0)
   body = encoded[checksum_size..]
   if crc.crc64(0, body) != checksum { return none }
@@ -61,4 +69,25 @@ table code_of(rule: Rule) -> u8 {
   :optional => 0
   :required => 1
   :banned   => 2
+}
+
+internal proof fn checksum_shows_change(encoded: [u8], at: Size, byte: u8) {
+  require has_right_checksum(encoded), at < encoded.size, encoded[at] != byte
+
+  claim not has_right_checksum(encoded.with_item_at(at, byte))
+
+  if at >= checksum_size {
+    crc.crc64_shows_change(0, encoded[checksum_size..], at - checksum_size, byte)
+  }
+}
+
+// The claims are written in terms of these definitions, which are never compiled.
+
+internal spec fn has_right_checksum(encoded: [u8]) -> Bool {
+  encoded.size >= checksum_size
+    and encoded.load_le64(0) == crc.crc64_of(0, encoded[checksum_size..])
+}
+
+internal spec fn Save.is_encoded_as(self, encoded: [u8]) -> Bool {
+  has_right_checksum(encoded) and bytes.spells(encoded[checksum_size..], self)
 }

@@ -55,6 +55,13 @@ internal fn Walker.restore(
   claim terminates
   claim if result is some(walker) { walker.is_sound(merged) }
 
+  // A real walker's state is never refused, and comes back as it was.
+  claim every saved: Walker {
+    if saved.is_saved_as(merged, chosen, start, walk) {
+      result is some(walker) and walker.stage() == saved.stage()
+    }
+  }
+
   var walker = Walker.new(merged)
   for index, number in chosen {
     invariant walker.is_sound(merged)
@@ -72,6 +79,12 @@ internal fn Walker.restore(
   walker.at = start
   for index, number in walk {
     invariant walker.is_sound(merged) and walker.path.size == index
+    invariant walker.chosen == chosen
+    invariant every saved: Walker {
+      if saved.is_saved_as(merged, chosen, start, walk) {
+        walker.path == saved.path[..index] and walker.at == saved.group_at(index)
+      }
+    }
 
     (a, b) = try merged.groups_joined_by(edges, number)
     if (walker.at != a and walker.at != b) or walker.marks[walker.at].is_attached { return none }

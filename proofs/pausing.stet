@@ -95,6 +95,24 @@ proof fn finished_walks_join(sampler: Sampler) {
   claim sampler.graph.is_joined_by(sampler.walker.chosen)
 }
 
+// Gives a restored sampler the history of the one that was saved. That only changes what proofs
+// read, so it does nothing as the program runs.
+internal fn Sampler.recall(edit self, saved: ProofOnly<Sampler>) {
+  proved require @is_level_with(saved)
+
+  claim identical(self, Sampler { ..old self, origin: saved.origin, history: saved.history })
+
+  @origin = proof_only(saved.origin)
+  @history = proof_only(saved.history)
+}
+
+internal spec fn Sampler.is_level_with(self, other: Sampler) -> Bool {
+  identical(@graph, other.graph)
+    and @walker.stage() == other.walker.stage()
+    and @steps == other.steps
+    and @numbers_used == other.numbers_used
+}
+
 // Its history goes back to the first step of all.
 internal spec fn Sampler.began_afresh(self) -> Bool {
   @origin == Origin { stage: Stage { at: 0, path: [], chosen: [] }, steps: 0, numbers_used: 0 }

@@ -76,6 +76,20 @@ internal spec fn Walker.is_sound(self, merged: Merged) -> Bool {
     and every group in 0..@group_at(0) { @marks[group].is_attached }
 }
 
+internal spec fn Walker.is_saved_as(
+  self,
+  merged: Merged,
+  chosen: [u32],
+  start: Int,
+  walk: [u32],
+) -> Bool {
+  @is_sound(merged)
+    and @chosen == chosen
+    and @group_at(0) == start
+    and @path.size == walk.size
+    and every index, move in @path { move.edge == walk[index] }
+}
+
 // The move leads from a group that's outside the trees, and is on the path once, to the next one.
 spec fn Walker.is_on_path(self, merged: Merged, index: Int) -> Bool {
   move = @path[index]
