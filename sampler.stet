@@ -206,7 +206,6 @@ fn Sampler.advance<E>(edit self, budget: Size, below: fn(Int) -> Int fails E) {
   claim (old @walker.chosen).is_prefix_of(@walker.chosen)
 
   for taken in 0..budget {
-    invariant (old @walker.chosen).is_prefix_of(@walker.chosen)
     invariant (old @history).is_prefix_of(@history) and @history.size == (old @history).size + taken
 
     // No number is dropped or used twice.

@@ -79,7 +79,6 @@ internal fn Walker.restore(
   walker.at = start
   for index, number in walk {
     invariant walker.is_sound(merged) and walker.path.size == index
-    invariant walker.chosen == chosen
     invariant every saved: Walker {
       if saved.is_saved_as(merged, chosen, start, walk) {
         walker.path == saved.path[..index] and walker.at == saved.group_at(index)
