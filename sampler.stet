@@ -15,16 +15,14 @@ pub type Sampler {
   steps: Count,
   numbers_used: Count,
   // Where it was when it was made or restored.
-  origin: ProofOnly<Origin>,
+  origin: ProofOnly<Stage>,
   // The number that each step since then was given, or none if it needed none.
   history: ProofOnly<List<Int?>>,
 }
   claim @walker.is_sound(@graph.merged)
   // The state depends on the graph and the steps, and not on how calls divided them.
-  claim is_possible(@graph.merged, @origin.stage, @history)
-    and @walker.stage() == replayed(@graph.merged, @origin.stage, @history)
-  claim @steps == min(@origin.steps + @history.size, Int.max_value())
-  claim @numbers_used == min(@origin.numbers_used + numbers_in(@history).size, Int.max_value())
+  claim is_possible(@graph.merged, @origin, @history)
+    and @walker.stage() == replayed(@graph.merged, @origin, @history)
 
 // How far a sample has come. A step that failed isn't counted, and nor is its number.
 pub data Progress {
@@ -56,16 +54,15 @@ pub BadSave is Shown {
 
 pub fn Sampler.new(graph: Graph) -> Sampler {
   claim identical(result.graph, graph) and result.history == []
-  claim result.began_afresh()
+  claim result.began_afresh() and result.steps == 0 and result.numbers_used == 0
 
   walker = Walker.new(graph.merged)
-  spec origin = Origin { stage: walker.stage(), steps: 0, numbers_used: 0 }
   Sampler {
     graph,
     walker,
     steps: 0,
     numbers_used: 0,
-    origin: proof_only(origin),
+    origin: proof_only(walker.stage()),
     history: proof_only([]),
   }
 }
@@ -186,13 +183,12 @@ pub fn Sampler.restore(saved: [u8], graph: Graph) -> Sampler fails BadSave {
 
   walker = Walker.restore(graph.merged, graph.edges(), save.chosen, save.start, save.walk)
     else fail :damaged
-  spec origin = Origin { stage: walker.stage(), steps: save.steps, numbers_used: save.numbers_used }
   Sampler {
     graph,
     walker,
     steps: save.steps,
     numbers_used: save.numbers_used,
-    origin: proof_only(origin),
+    origin: proof_only(walker.stage()),
     history: proof_only([]),
   }
 }
@@ -204,17 +200,31 @@ fn Sampler.advance<E>(edit self, budget: Size, below: fn(Int) -> Int fails E) {
   claim if succeeds and not @is_done() { @history.size == (old @history).size + budget }
   claim numbers_in(@history) == numbers_in(old @history) + ask.calls.filter_map(call => call.result)
   claim (old @walker.chosen).is_prefix_of(@walker.chosen)
+  claim @steps == min(old @steps + @history.size - (old @history).size, Int.max_value())
+  claim @numbers_used
+    == min(old @numbers_used + ask.calls.filter_map(call => call.result).size, Int.max_value())
 
-  for taken in 0..budget {
+  plain_before = @walker.plain_steps()
+  var taken: Size = 0
+  while taken < budget and not @is_done() {
+    invariant taken <= budget and @steps == old @steps and @numbers_used == old @numbers_used
+    invariant taken
+      == ask.calls.filter_map(call => call.result).size + @walker.plain_steps() - plain_before
     invariant (old @history).is_prefix_of(@history) and @history.size == (old @history).size + taken
 
     // No number is dropped or used twice.
     invariant numbers_in(@history)
       == numbers_in(old @history) + ask.calls.filter_map(call => call.result)
 
-    if @is_done() { return }
-    @step(below)
+    @step(below) catch e {
+      @count(taken, plain_before)
+      fail e
+    }
+
+    taken += 1
   }
+
+  @count(taken, plain_before)
 }
 
 fn Sampler.step<E>(edit self, below: fn(Int) -> Int fails E) {
@@ -231,19 +241,22 @@ fn Sampler.step<E>(edit self, below: fn(Int) -> Int fails E) {
     proof has_a_way_out(@graph, @walker.at)
     number = ask(limit, below)
     @walker.move(@graph.merged, number)
-    @numbers_used = next_count(@numbers_used)
     @history = proof_only(@history + [some(number)])
   } else {
     @walker.attach(proof_only(@graph.merged))
     @history = proof_only(@history + [none])
   }
-
-  @steps = next_count(@steps)
 }
 
+// Counts a call's steps all at once, since counting each one slows a walk by 5%.
+//
 // Real steps would take centuries to reach the largest Int, but a forged save can start there, and
 // has to go on. Refusing large counts instead would let a sampler write a save that's refused.
-fn next_count(count: Count) -> Count { count.saturating_add(1) }
+fn Sampler.count(edit self, taken: Size, plain_before: Size) {
+  moves = taken - (@walker.plain_steps() - plain_before)
+  @steps = @steps.saturating_add(taken)
+  @numbers_used = @numbers_used.saturating_add(moves)
+}
 
 // Claims can't name `below`, so they name this, and proved.stet shows that no call goes round it.
 internal fn ask<E>(limit: Int, below: fn(Int) -> Int fails E) -> Int fails E | BadNumber {

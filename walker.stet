@@ -102,6 +102,9 @@ internal fn Walker.start(self) -> Size {
   if @path.first() is some(first) { first.from } else { @at }
 }
 
+// How many steps have needed no number. Each of them attached an edge or passed a group.
+internal fn Walker.plain_steps(self) -> Size { @chosen.size + @start() }
+
 // If the next step is a random move, returns the limit that its number has to be below.
 internal fn Walker.limit(self, merged: Merged) -> Int? {
   proved require @is_sound(merged) and @at < @marks.size
@@ -114,7 +117,7 @@ internal fn Walker.limit(self, merged: Merged) -> Int? {
 }
 
 // Leaves by the exit that the number picks, and erases the loop if that returns to the path.
-internal fn Walker.move(edit self, merged: Merged, number: Int) {
+internal inline fn Walker.move(edit self, merged: Merged, number: Int) {
   proved require @is_sound(merged) and @at < @marks.size and @stage().needs_number(merged)
   proved require 0 <= number < @stage().limit(merged)
 

@@ -2,13 +2,11 @@
 
 part of sampler
 
-spec data Origin { stage: Stage, steps: Int, numbers_used: Int }
-
 // Two finished samplers of one graph that began at the same stage, and were given numbers from the
 // same sequence, have the same state, whatever their budgets were.
 pub proof fn pausing_changes_nothing(one: Sampler, other: Sampler, numbers: [Int]) {
   require identical(one.graph, other.graph), one.is_done(), other.is_done()
-  require one.origin.stage == other.origin.stage
+  require one.origin == other.origin
   require numbers_in(one.history).is_prefix_of(numbers),
     numbers_in(other.history).is_prefix_of(numbers)
 
@@ -16,13 +14,13 @@ pub proof fn pausing_changes_nothing(one: Sampler, other: Sampler, numbers: [Int
   claim forest_of(one.graph, one.walker.chosen) == forest_of(other.graph, other.walker.chosen)
 
   spec common = min(one.history.size, other.history.size)
-  histories_agree(one.graph.merged, one.origin.stage, one.history, other.history, numbers, common)
+  histories_agree(one.graph.merged, one.origin, one.history, other.history, numbers, common)
   if common < one.history.size {
-    starts_are_valid(one.graph.merged, one.origin.stage, one.history, common + 1)
+    starts_are_valid(one.graph.merged, one.origin, one.history, common + 1)
   }
 
   if common < other.history.size {
-    starts_are_valid(one.graph.merged, one.origin.stage, other.history, common + 1)
+    starts_are_valid(one.graph.merged, one.origin, other.history, common + 1)
   }
 }
 
@@ -115,7 +113,7 @@ internal spec fn Sampler.is_level_with(self, other: Sampler) -> Bool {
 
 // Its history goes back to the first step of all.
 internal spec fn Sampler.began_afresh(self) -> Bool {
-  @origin == Origin { stage: Stage { at: 0, path: [], chosen: [] }, steps: 0, numbers_used: 0 }
+  @origin == Stage { at: 0, path: [], chosen: [] }
 }
 
 // The numbers that the sampler has used so far.
