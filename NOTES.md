@@ -1,20 +1,22 @@
 # Notes
 
 ## Open questions about the spec
-- **Is an edge from 1 to 0 another edge than one from 0 to 1, when a save is restored?** Here it is, so the save is refused as for another graph: the list of edges has to be equal, field by field. An edge has no direction, so the sample would have gone on just the same. Accepting it would take a new version of the save.
+- **Does "as soon as it can" let a request wait for a walk that's under way?** Here it does, until that walk is attached or its loops have erased all of it. Dropping the walk would favor some trees, which rule 3 forbids. The wait can be long, as the first walk of a large maze may take millions of steps.
 
 ## Rules that must always hold
 1. Each connected piece gets one tree: every node is joined, there's no loop, and it has one fewer edge than it has nodes.
 2. Every edge that I require is in the result, and none that I ban.
-3. A tree's chance is proportional to the product of its edge weights.
+3. A tree's chance is proportional to the product of its edge weights, whatever I request and whenever I do.
 4. Required edges that form a loop are refused, and those that don't are accepted, within the README's limit on weights.
-5. Pausing never changes the result, wherever and however often I pause.
+5. Pausing never changes the result, wherever and however often I pause, so long as any requests come after the same steps.
 6. The chance that I'm told for an edge is exactly its chance of being used.
 7. Looking, saving and restoring never change the result, wherever and however often I do them.
 8. An edge that's shown as settled is in the finished forest, and a finished sampler's settled edges are exactly its forest's.
 9. No bytes can crash restoring or what follows it, or lead to a forest that has a loop, leaves a piece unjoined, lacks a required edge or uses a banned one.
 10. Later versions read today's saves.
-11. A graph and a list of numbers give the same forest in every version, in the same steps.
+11. If I make no request, a graph and a list of numbers give the same forest in every version, in the same steps.
+12. Once I've requested a node, no walk begins from any other until it's joined or I request another.
+13. A node that's joined stays joined, and every node of a finished sampler is joined.
 
 ## Other rules
 - Several edges may join the same two nodes, and each counts as a different edge. Two of them that are both required are a loop.
@@ -26,7 +28,12 @@
 - Naming two roots in one piece is refused.
 - Any sampler tells me its steps, the numbers that it has used, its settled edges, how many edges its forest will have, and its walk. A step that failed isn't counted. Looking takes no step and no number, and its time depends only on how much it returns.
 - The settled edges are the required ones in ascending order, then the others as they were attached. The walk is the edges that are crossed and not yet erased or attached, in the order crossed.
-- A save takes at most 200 bytes plus 8 for each node. The same graph, numbers and count of steps give the same bytes.
-- Restoring repeats no walk, and takes its roots from the graph that it's given. It refuses damaged bytes first, and then a save whose node count or list of edges differs.
+- A node is joined if its tree grows from it, or if settled edges lead from it to the node that its tree grows from. That's its piece's heaviest node, or the lowest of those that tie, and needn't be its root.
+- A requested node is joined by a walk from it, ahead of the nodes that are waiting for their turn, unless the walk that's under way joins it first. Then the usual order goes on. Nodes that required edges join count as one.
+- A new request replaces the one before it, but a request for a joined node changes nothing.
+- A node that isn't in the graph is never joined. A request for it is refused, and changes nothing.
+- Checking and requesting take no step and no number, and their time doesn't depend on the graph's size. Turning to a requested node or back isn't a step, and every node is still passed over in its turn.
+- A save holds the request, and takes at most 200 bytes plus 8 for each node. The same graph, numbers, requests and count of steps give the same bytes.
+- Restoring repeats no walk, and takes its roots from the graph that it's given. It refuses damaged bytes first, and then a save whose node count or list of edges differs. An edge that's listed as 1-0 in place of 0-1 makes another graph.
 - A forged save whose edges break the graph's rules is refused as damaged.
 - The counts of steps and numbers stop at 2^63 - 1, which only a forged save can reach.
