@@ -157,6 +157,13 @@ pub fn Sampler.walk(self) -> List<Size> {
   @walker.path.map(move => Size(move.edge))
 }
 
+// Whether the node's tree grows from it, or settled edges lead from it to the node that its tree
+// grows from. A node that isn't in the graph is never joined.
+pub fn Sampler.is_joined(self, node: Int) -> Bool {
+  group = @graph.merged.group_of.get(node) else return false
+  @walker.is_attached(group)
+}
+
 // Returns at most 200 bytes plus 8 for each node. They hold neither the graph nor a generator.
 pub fn Sampler.save(self) -> List<u8> {
   save = Save {

@@ -97,6 +97,8 @@ internal fn Walker.restore(
 
 internal fn Walker.is_done(self) -> Bool { @at == @marks.size }
 
+internal fn Walker.is_attached(self, group: Size) -> Bool { @marks[group].is_attached }
+
 // The group that the present walk began at.
 internal fn Walker.start(self) -> Size {
   if @path.first() is some(first) { first.from } else { @at }

@@ -174,6 +174,10 @@ pub fn run_on(edit sampler: Sampler, budget: Size, numbers: [Int]) -> Forest? {
   })
 }
 
+pub fn joined_nodes(sampler: Sampler) -> List<Int> {
+  List.filled_by(sampler.graph.node_count(), node => node).filter(node => sampler.is_joined(node))
+}
+
 // All that a sampler shows.
 pub data View { progress: Progress, settled: List<Int>, walk: List<Int> }
 
