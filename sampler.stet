@@ -14,7 +14,7 @@ pub type Sampler {
   walker: Walker,
   steps: Count,
   numbers_used: Count,
-  // Where it was when it was made or restored.
+  // Where it was when it was made or restored, or last took a request.
   origin: ProofOnly<Stage>,
   // The number that each step since then was given, or none if it needed none.
   history: ProofOnly<List<Int?>>,
@@ -38,6 +38,13 @@ pub data BadNumber { number: Int, limit: Int }
 
 pub BadNumber is Shown {
   fn text(self) -> Text { "the random number {@number} isn't in 0..{@limit}" }
+}
+
+// The requested node isn't in the graph.
+pub data UnknownNode { node: Int }
+
+pub UnknownNode is Shown {
+  fn text(self) -> Text { "node {@node} isn't in the graph" }
 }
 
 // Why a save was refused.
@@ -162,6 +169,16 @@ pub fn Sampler.walk(self) -> List<Size> {
 pub fn Sampler.is_joined(self, node: Int) -> Bool {
   group = @graph.merged.group_of.get(node) else return false
   @walker.is_attached(group)
+}
+
+// Has the next walk begin at this node, in place of any earlier request, unless it's already
+// joined. A walk that's under way comes first, since dropping it would favor some trees.
+pub fn Sampler.request(edit self, node: Int) fails UnknownNode {
+  group = @graph.merged.group_of.get(node) else fail UnknownNode { node }
+  if @walker.is_attached(group) { return }
+  @walker.request(group)
+  @origin = proof_only(@walker.stage())
+  @history = proof_only([])
 }
 
 // Returns at most 200 bytes plus 8 for each node. They hold neither the graph nor a generator.

@@ -19,6 +19,7 @@ pub type Problem = graphs.Problem
 pub type Sampler = sampler.Sampler
 pub type Progress = sampler.Progress
 pub type BadNumber = sampler.BadNumber
+pub type UnknownNode = sampler.UnknownNode
 pub type BadSave = sampler.BadSave
 
 pub type Forest = forest.Forest

@@ -1,8 +1,11 @@
 // Wilson's algorithm, one small step at a time.
 //
-// A walk starts at the lowest group that isn't attached to a tree. It moves at random, erasing each
-// loop as it closes, until it meets a tree. Its path is then attached from the far end back, which
-// leaves the walker at the group where that walk began.
+// A walk starts at the requested group, or else at the lowest that isn't attached to a tree. It
+// moves at random, erasing each loop as it closes, until it meets a tree. Its path is then attached
+// from the far end back.
+//
+// Walks may start in any order without changing a chance, but dropping a path would favor some
+// forests. So the walker only turns to another group when it has no path.
 //
 // Every forest takes the same number of steps apart from its erased loops, and the loops are
 // independent of the forest. That's why giving up at a budget favors no forest, so don't add a step
@@ -21,6 +24,10 @@ internal type Walker {
   internal readonly path: List<Move>,
   // The edges that have been attached.
   internal readonly chosen: List<u32>,
+  // The first group that hasn't been passed over.
+  internal readonly turn: Size,
+  // A group that goes ahead of its turn. It's forgotten as soon as it's attached.
+  internal readonly requested: Size?,
   marks: List<Mark>,
 }
 
@@ -37,7 +44,7 @@ internal fn Walker.new(merged: Merged) -> Walker {
   var marks = List.filled(merged.group_count(), Mark {})
   for anchor in merged.anchors { marks[anchor].is_attached = true }
 
-  Walker { at: 0, path: [], chosen: [], marks }
+  Walker { at: 0, path: [], chosen: [], turn: 0, requested: none, marks }
 }
 
 // Attaches the chosen edges, and then walks from `start`. These may be forged, so it returns none
@@ -76,6 +83,7 @@ internal fn Walker.restore(
 
   if start > walker.marks.size { return none }
   if not walker.marks[..start].all(mark => mark.is_attached) { return none }
+  walker.turn = start
   walker.at = start
   for index, number in walk {
     invariant walker.is_sound(merged) and walker.path.size == index
@@ -104,8 +112,16 @@ internal fn Walker.start(self) -> Size {
   if @path.first() is some(first) { first.from } else { @at }
 }
 
+// The group that the walker goes to whenever it has no path.
+fn Walker.next_start(self) -> Size { @requested else @turn }
+
+internal fn Walker.request(edit self, group: Size) {
+  @requested = group
+  if @path.is_empty() { @at = group }
+}
+
 // How many steps have needed no number. Each of them attached an edge or passed a group.
-internal fn Walker.plain_steps(self) -> Size { @chosen.size + @start() }
+internal fn Walker.plain_steps(self) -> Size { @chosen.size + @turn }
 
 // If the next step is a random move, returns the limit that its number has to be below.
 internal fn Walker.limit(self, merged: Merged) -> Int? {
@@ -141,7 +157,10 @@ inline fn Walker.cross(edit self, edge: u32, target: u32) {
   @at = target
 
   index = @marks[@at].path_index
-  if @path.get(index)?.from == target { @path.truncate(index) }
+  if @path.get(index)?.from == target {
+    @path.truncate(index)
+    if index == 0 { @at = @next_start() }
+  }
 }
 
 // Attaches the path's last move, or with no path left, goes on to the next group.
@@ -154,8 +173,10 @@ internal fn Walker.attach(edit self, merged: ProofOnly<Merged>) {
   if @path.pop() is some(last) {
     @marks[last.from].is_attached = true
     @chosen.push(last.edge)
-    @at = last.from
+    if @requested == last.from { @requested = none }
+    @at = if @path.is_empty() { @next_start() } else { last.from }
   } else {
-    @at += 1
+    @turn += 1
+    @at = @turn
   }
 }
