@@ -192,7 +192,7 @@ pub fn Sampler.save(self) -> List<u8> {
     chosen: @walker.chosen,
   }
 
-  save.encode()
+  save.encode(@walker.detour())
 }
 
 // Returns a sampler that goes on as the saved one would have. The graph has to have the same nodes
@@ -202,10 +202,10 @@ pub fn Sampler.restore(saved: [u8], graph: Graph) -> Sampler fails BadSave {
   claim terminates
   claim if succeeds { identical(result.graph, graph) }
 
-  save = Save.decode(saved) else fail :damaged
+  (save, detour) = Save.decode(saved) else fail :damaged
   if save.fingerprint != fingerprint(graph.node_count(), graph.edges()) { fail :another_graph }
 
-  walker = Walker.restore(graph.merged, graph.edges(), save.chosen, save.start, save.walk)
+  walker = Walker.restore(graph.merged, graph.edges(), save.chosen, save.start, save.walk, detour)
     else fail :damaged
   Sampler {
     graph,

@@ -1,5 +1,5 @@
-// The bytes of a save: a checksum, and then a `Save`. Later versions have to read them, so the
-// checksum and the fingerprint can't change, and saved/ records the `Save`'s fields.
+// The bytes of a save: a checksum, a `Save`, and then any `Detour`. Later versions have to read
+// them, so the checksum and the fingerprint can't change, and saved/ records the two types' fields.
 
 import bytes { Bytes }
 import crc
@@ -22,12 +22,20 @@ internal data Save {
 
 Save is Bytes
 
+// How requests have put the walker out of its usual order. This isn't a field of `Save`, so that a
+// sampler that's in the usual order has the same bytes as in the first version.
+internal data Detour { turn: Size, requested: Size? }
+
+Detour is Bytes
+
 const checksum_size = 8
 
-internal fn Save.encode(self) -> List<u8> {
-  claim @is_encoded_as(result)
+internal fn Save.encode(self, detour: Detour? = none) -> List<u8> {
+  claim @is_encoded_as(detour, result)
 
-  body = bytes.encode(self)
+  var body = bytes.encode(self)
+  if detour is some(taken) { body.extend(bytes.encode(taken)) }
+
   var encoded = List<u8>()
   encoded.put_le64(crc.crc64(0, body))
   encoded.extend(body)
@@ -36,9 +44,11 @@ internal fn Save.encode(self) -> List<u8> {
 
 // The checksum always shows a changed byte. The body says where it ends, which shows bytes that are
 // missing or extra.
-internal fn Save.decode(encoded: [u8]) -> Save? {
+internal fn Save.decode(encoded: [u8]) -> (Save, Detour?)? {
   claim every save: Save {
-    if save.is_encoded_as(encoded) { result == save }
+    every detour: Detour? {
+      if save.is_encoded_as(detour, encoded) { result == (save, detour) }
+    }
   }
 
   claim if result is not none { has_right_checksum(encoded) }
@@ -46,7 +56,10 @@ internal fn Save.decode(encoded: [u8]) -> Save? {
   checksum = try encoded.le64(0)
   body = encoded[checksum_size..]
   if crc.crc64(0, body) != checksum { return none }
-  bytes.try_decode<Save>(body)
+  var end = 0
+  save = try bytes.try_decode_at<Save>(body, edit end)
+  if end == body.size { return (save, none) }
+  (save, try bytes.try_decode<Detour>(body[end..]))
 }
 
 // Stands for a graph, apart from its roots. A checksum wouldn't do, since it's easy to find two
@@ -88,6 +101,11 @@ internal spec fn has_right_checksum(encoded: [u8]) -> Bool {
     and encoded.load_le64(0) == crc.crc64_of(0, encoded[checksum_size..])
 }
 
-internal spec fn Save.is_encoded_as(self, encoded: [u8]) -> Bool {
-  has_right_checksum(encoded) and bytes.spells(encoded[checksum_size..], self)
+internal spec fn Save.is_encoded_as(self, detour: Detour?, encoded: [u8]) -> Bool {
+  if not has_right_checksum(encoded) { return false }
+  body = encoded[checksum_size..]
+  taken = detour else return bytes.spells(body, self)
+  any end in 0..body.size {
+    bytes.spells(body[..end], self) and bytes.spells(body[end..], taken)
+  }
 }

@@ -15,6 +15,7 @@ part proofs/wilson
 
 import ./exits { crosses, leaves, pick, total_weight, weight_out }
 import ./merged { Merged }
+import ./saves { Detour }
 import ./wiring { Edge }
 
 internal type Walker {
@@ -55,6 +56,7 @@ internal fn Walker.restore(
   chosen: [u32],
   start: Size,
   walk: [u32],
+  detour: Detour?,
 ) -> Walker? {
   proved require edges == merged.edges
 
@@ -64,7 +66,7 @@ internal fn Walker.restore(
 
   // A real walker's state is never refused, and comes back as it was.
   claim every saved: Walker {
-    if saved.is_saved_as(merged, chosen, start, walk) {
+    if saved.is_saved_as(merged, chosen, start, walk, detour) {
       result is some(walker) and walker.stage() == saved.stage()
     }
   }
@@ -81,14 +83,19 @@ internal fn Walker.restore(
     walker.chosen.push(number)
   }
 
-  if start > walker.marks.size { return none }
-  if not walker.marks[..start].all(mark => mark.is_attached) { return none }
-  walker.turn = start
+  walker.turn = detour?.turn else start
+  if walker.turn > walker.marks.size { return none }
+  if not walker.marks[..walker.turn].all(mark => mark.is_attached) { return none }
+
+  walker.requested = detour?.requested
+  if walker.requested is some(group) and (try walker.marks.get(group)).is_attached { return none }
+
+  if walk.is_empty() and start != walker.next_start() { return none }
   walker.at = start
   for index, number in walk {
     invariant walker.is_sound(merged) and walker.path.size == index
     invariant every saved: Walker {
-      if saved.is_saved_as(merged, chosen, start, walk) {
+      if saved.is_saved_as(merged, chosen, start, walk, detour) {
         walker.path == saved.path[..index] and walker.at == saved.group_at(index)
       }
     }
@@ -110,6 +117,11 @@ internal fn Walker.is_attached(self, group: Size) -> Bool { @marks[group].is_att
 // The group that the present walk began at.
 internal fn Walker.start(self) -> Size {
   if @path.first() is some(first) { first.from } else { @at }
+}
+
+internal fn Walker.detour(self) -> Detour? {
+  if @requested is none and @start() == @turn { return none }
+  Detour { turn: @turn, requested: @requested }
 }
 
 // The group that the walker goes to whenever it has no path.

@@ -82,10 +82,13 @@ internal spec fn Walker.is_saved_as(
   chosen: [u32],
   start: Int,
   walk: [u32],
+  detour: Detour?,
 ) -> Bool {
   @is_sound(merged)
     and @chosen == chosen
     and @group_at(0) == start
+    and @turn == (detour?.turn else start)
+    and @requested == detour?.requested
     and @path.size == walk.size
     and every index, move in @path { move.edge == walk[index] }
 }

@@ -160,6 +160,14 @@ pub fn ring_edges() -> List<Edge> {
   ]
 }
 
+// A new sampler of that ring, after these requests.
+pub fn ring_with(requests: [Int]) -> Sampler {
+  var sampler = Sampler.new(Graph.new(4, ring_edges()))
+  for node in requests { sampler.request(node) }
+
+  sampler
+}
+
 // Five nodes in three pieces, which leave nothing to chance.
 pub fn scattered_edges() -> List<Edge> {
   [Edge { a: 0, b: 1 }, Edge { a: 1, b: 2, rule: :banned }, Edge { a: 2, b: 3, rule: :required }]
@@ -172,6 +180,24 @@ pub fn run_on(edit sampler: Sampler, budget: Size, numbers: [Int]) -> Forest? {
     next += 1
     numbers[next - 1]
   })
+}
+
+// A node that's requested once this many steps have been taken.
+pub data Request { steps: Int, node: Int }
+
+// The requests come a few steps apart, and some of them come together.
+pub fn drawn_requests(node_count: Size, count: Size, max_gap: Size, seed: Int) -> List<Request> {
+  var rng = random.new(seed), steps = 0
+  List.filled_by(count, _ => {
+    steps += rng.below(max_gap + 1)
+    Request { steps, node: rng.below(node_count) }
+  })
+}
+
+pub fn make_due_requests(edit sampler: Sampler, requests: [Request]) {
+  for request in requests {
+    if request.steps == sampler.progress().steps { sampler.request(request.node) }
+  }
 }
 
 pub fn joined_nodes(sampler: Sampler) -> List<Int> {

@@ -1,6 +1,6 @@
 import random
 import spanning { BadNumber, Edge, Graph, Sampler, UnknownNode }
-import ./model { Small, joined_nodes, run_on, view }
+import ./model { Small, joined_nodes, ring_with, run_on, view }
 
 test "a node is joined once settled edges lead to it, wherever the root is" {
   var sampler = Sampler.new(Graph.new(4, model.ring_edges(), roots: [each(0, 3)]))
@@ -35,13 +35,6 @@ test "each piece starts with one node joined, and the settled edges join the res
   }
 
   expect joined_nodes(sampler).size == small.node_count()
-}
-
-fn ring_with(requests: [Int]) -> Sampler {
-  var sampler = Sampler.new(Graph.new(4, model.ring_edges()))
-  for node in requests { sampler.request(node) }
-
-  sampler
 }
 
 // Checks that the sampler finishes at this step and not before.

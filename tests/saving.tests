@@ -1,7 +1,7 @@
 import codec
 import random
 import spanning { BadNumber, BadSave, Edge, Graph, Sampler }
-import ./model { Small, run_on, view }
+import ./model { Request, Small, ring_with, run_on, view }
 
 const ring_numbers: List<Int> = [3, 0, 3, 1]
 
@@ -47,14 +47,17 @@ test "a finished sampler is restored as finished, and asks for no number" {
 }
 
 // One sampler is restored after every step, and the other never is.
-fn expect_unaffected(graph: Graph, rerooted: Graph, seed: Int) {
+fn expect_unaffected(graph: Graph, rerooted: Graph, seed: Int, requests: [Request] = []) {
   var rng = random.new(seed), plain = Sampler.new(graph)
   var other_rng = random.new(seed), other = Sampler.new(graph)
   loop {
+    model.make_due_requests(edit plain, requests)
+    model.make_due_requests(edit other, requests)
     saved = other.save()
     expect saved == plain.save() and saved.size <= 200 + 8 * graph.node_count()
     other = Sampler.restore(saved, rerooted)
     expect view(other) == view(plain) and other.is_done() == plain.is_done()
+    expect model.joined_nodes(other) == model.joined_nodes(plain)
 
     forest = other.run(1, limit => other_rng.below(limit))
     expect forest?.edges == plain.run(1, limit => rng.below(limit))?.edges
@@ -73,6 +76,23 @@ test "restoring after every step changes nothing but the roots" (small: Small, s
 test "nor does it in a maze" {
   edges = model.grid(12, 12)
   expect_unaffected(Graph.new(144, edges), Graph.new(144, edges, roots: [143]), 1)
+}
+
+test "nor does it lose a request, or its place in the usual order" (small: Small, seed: Int) {
+  graph = small.graph() else return
+  rerooted = Graph.new(small.node_count(), small.edges(), [small.last_node])
+  expect_unaffected(graph, rerooted, seed, model.drawn_requests(small.node_count(), 6, 3, ~seed))
+}
+
+test "nor does it in a maze, with requests" {
+  graph = Graph.new(144, model.grid(12, 12))
+  expect_unaffected(graph, graph, 1, model.drawn_requests(144, 100, each(5, 40), 2))
+}
+
+test "a request that's been replaced, or that changed nothing, leaves no trace in a save" {
+  saved = ring_with([3]).save()
+  expect ring_with([each(2, 3), 3, 1]).save() == saved
+  expect ring_with([1]).save() == ring_after(0).save() and saved != ring_after(0).save()
 }
 
 // Each of these differs from the ring in one way.
@@ -110,7 +130,7 @@ test "a save is refused on another graph" {
 }
 
 test "a save that's cut short, lengthened or changed is damaged, whatever the graph" {
-  saved = ring_after(4).save()
+  saved = each(ring_after(4).save(), ring_with([3]).save())
   for graph in [ring()] + other_graphs() {
     expect Sampler.restore(saved + [0], graph) fails :damaged
     for at, byte in saved {
@@ -153,6 +173,7 @@ test "the first version's save of a ring is read" {
       + "747b9a543da813083019c29411d2027a12"
   ) else panic("it's hex")
   expect view(Sampler.restore(saved, ring())) == view(ring_after(6))
+  expect ring_after(6).save() == saved
 }
 
 test "so is its save of a maze" {
@@ -166,4 +187,19 @@ test "so is its save of a maze" {
   var rng = random.new(7), sampler = Sampler.new(graph)
   _ = sampler.run(500, limit => rng.below(limit))
   expect view(Sampler.restore(saved, graph)) == view(sampler)
+  expect sampler.save() == saved
+}
+
+// The first version with requests wrote these. Never change them either.
+test "so is a save in which a request waits for another's walk" {
+  var sampler = ring_with([3])
+  _ = run_on(edit sampler, 1, [1])
+  sampler.request(2)
+  saved = codec.from_hex(
+    "c988bc375ea88379862c4b434bf4613682019df7fe40010241030158207f214bb7f5357cc05dce452c871bbd74"
+      + "7b9a543da813083019c29411d2027a12823143d8b70001"
+  ) else panic("it's hex")
+  var restored = Sampler.restore(saved, ring())
+  expect view(restored) == view(sampler)
+  expect run_on(edit restored, 3, [1, 0]) is none and restored.settled() == [0, 3, 1]
 }
