@@ -18,6 +18,7 @@ fn expect_harmless(encoded: [u8], graph: Graph) -> Bool {
   var rng = random.new(1)
   loop {
     before = model.view(sampler)
+    joined = model.joined_nodes(sampler)
     expect Set.of(before.settled + before.walk).size == before.settled.size + before.walk.size
     expect before.walk.all(number => graph.edges()[number].rule == :optional)
     sampler = Sampler.restore(sampler.save(), graph)
@@ -25,9 +26,11 @@ fn expect_harmless(encoded: [u8], graph: Graph) -> Bool {
 
     result = sampler.run(1, limit => rng.below(limit))
     expect sampler.settled()[..before.settled.size] == before.settled
+    expect joined.all(node => sampler.is_joined(node))
     forest = result else continue
     expect model.is_allowed(graph.node_count(), graph.edges(), forest.edges)
     expect sampler.settled().sorted() == forest.edges and sampler.walk() == []
+    expect model.joined_nodes(sampler).size == graph.node_count()
     return true
   }
 }
@@ -83,6 +86,41 @@ test "a forged save that breaks the graph's rules is damaged" {
   }
 }
 
+test "no detour leads to a bad forest" {
+  graph = Graph.new(4, model.ring_edges())
+  var accepted = 0
+  for numbers in all_lists(3, 4) {
+    for cut in 0..=numbers.size {
+      for start in 0..=4 {
+        save = forged(graph, numbers[..cut], start, numbers[cut..])
+        for turn in 0..=4 {
+          for group in -1..=4 {
+            detour = Detour { turn, requested: Size.of(group) }
+            if expect_harmless(save.encode(detour), graph) { accepted += 1 }
+          }
+        }
+      }
+    }
+  }
+
+  expect accepted > 50
+}
+
+test "a forged detour that the algorithm can't go on from is damaged" {
+  ring = Graph.new(4, model.ring_edges())
+  expect expect_harmless(forged(ring, [], 2, []).encode(Detour { turn: 1, requested: 2 }), ring)
+  for (start, detour) in [
+    (0, Detour { turn: 0, requested: 0 }),        // The requested group is joined.
+    (3, Detour { turn: 0, requested: 3 }),        // It isn't there.
+    (1, Detour { turn: 1, requested: 2 }),        // A walk is about to begin from another.
+    (2, Detour { turn: 1, requested: none }),     // One is about to begin out of turn.
+    (2, Detour { turn: 2, requested: 2 }),        // Node 2 was passed over before it was joined.
+    (2, Detour { turn: 1 << 40, requested: 2 }),  // The turn is past the end.
+  ] {
+    expect Sampler.restore(forged(ring, [], start, []).encode(detour), ring) fails :damaged
+  }
+}
+
 test "forged counts stop at the largest Int" {
   ring = Graph.new(4, model.ring_edges())
   count = Int.max_value() - each(0, 1, 2)
@@ -108,6 +146,26 @@ test "no change to a real save does harm, even with its checksum mended" (
   expect Save.decode(with_checksum(body + [0])) is none
   for at in 0..body.size {
     expect Save.decode(with_checksum(body[..at])) is none
+
+    var changed = copy body
+    for byte in [u8(rng.below(10)), u8(rng.below(256))] {
+      changed[at] = byte
+      _ = expect_harmless(with_checksum(changed), graph)
+    }
+  }
+}
+
+test "nor does a change to one that holds a request" (small: Small, seed: Int, steps: u8) {
+  graph = small.graph() else return
+  var rng = random.new(seed), sampler = Sampler.new(graph)
+  sampler.request(small.last_node)
+  _ = sampler.run(steps % 8, limit => rng.below(limit))
+  sampler.request(rng.below(small.node_count()))
+  body = sampler.save()[checksum_size..]
+  expect expect_harmless(with_checksum(body), graph)
+  expect Save.decode(with_checksum(body + [0])) is none
+  for at in 0..body.size {
+    _ = expect_harmless(with_checksum(body[..at]), graph)
 
     var changed = copy body
     for byte in [u8(rng.below(10)), u8(rng.below(256))] {
