@@ -3,18 +3,18 @@
 
 import random
 import spanning { Edge, Graph, Progress, Sampler }
-import ./model { Bits, Small }
+import ./model { Bits, Request, Small }
 
 // `limits` has the limit that each step's number was drawn below, or none if it needed no number.
 // `frames` has what there is to see after each step.
 data Trace { limits: List<Int?>, frames: List<Frame>, edges: List<Int>? }
 
-data Frame { settled: List<Int>, walk: List<Int> }
+data Frame { settled: List<Int>, walk: List<Int>, joined: List<Bool> }
 
 const max_steps = 5000
 
 // A group is the nodes that required edges join, and is known by its lowest node.
-fn plain_wilson(node_count: Size, edges: [Edge], seed: Int) -> Trace {
+fn plain_wilson(node_count: Size, edges: [Edge], seed: Int, requests: [Request]) -> Trace {
   numbers = List.filled_by(edges.size, number => number)
   groups = model.labels(node_count, edges.filter(edge => edge.rule == :required))
   exits = List.filled_by(node_count, group => numbers.filter(number => {
@@ -26,30 +26,44 @@ fn plain_wilson(node_count: Size, edges: [Edge], seed: Int) -> Trace {
   var tree = heaviest_of_each_piece(model.piece_labels(node_count, edges), groups, totals)
   var used = numbers.filter(number => edges[number].rule == :required)
   var rng = random.new(seed), limits = List<Int?>(), frames = List<Frame>()
-  for start in Set.of(groups) {
-    var visited: List<Int> = [start], crossed = List<Int>(), at = start
-    while not tree.has(at) {
-      if limits.size > max_steps { return Trace { limits, frames, edges: none } }
-      limits.push(totals[at])
-      number = edge_holding(rng.below(totals[at]), exits[at], edges)
-      at = groups[edges[number].a] + groups[edges[number].b] - at
-      crossed.push(number)
-      visited.push(at)
-      first_visit = visited.find(at) else panic("it was just added")
-      crossed.truncate(first_visit)
-      visited.truncate(first_visit + 1)
-      frames.push(Frame { settled: used, walk: crossed })
-    }
+  var visited = List<Int>(), crossed = List<Int>(), requested: Int? = none
+  for turn in Set.of(groups) {
+    var is_passed = false
+    while not is_passed {
+      for request in requests {
+        group = groups[request.node]
+        if request.steps == limits.size and not tree.has(group) { requested = group }
+      }
 
-    // Attaching each edge is a step, and so is moving on to the next group.
-    limits.grow_by(crossed.size + 1, none)
-    while crossed.pop() is some(number) {
-      used.push(number)
-      frames.push(Frame { settled: used, walk: crossed })
-    }
+      if crossed.is_empty() {
+        visited = [if requested is some(group) and not tree.has(group) { group } else { turn }]
+      }
 
-    frames.push(Frame { settled: used, walk: [] })
-    tree.extend(visited)
+      at = visited[crossed.size]
+      if not tree.has(at) {
+        if limits.size > max_steps { return Trace { limits, frames, edges: none } }
+        limits.push(totals[at])
+        number = edge_holding(rng.below(totals[at]), exits[at], edges)
+        next = groups[edges[number].a] + groups[edges[number].b] - at
+        crossed.push(number)
+        visited.push(next)
+        first_visit = visited.find(next) else panic("it was just added")
+        crossed.truncate(first_visit)
+        visited.truncate(first_visit + 1)
+      } else {
+        // Attaching each edge is a step, and so is moving on to the next group.
+        limits.push(none)
+        if crossed.pop() is some(number) {
+          used.push(number)
+          tree.add(visited[crossed.size])
+        } else {
+          is_passed = true
+        }
+      }
+
+      joined = groups.map(group => tree.has(group))
+      frames.push(Frame { settled: used, walk: crossed, joined })
+    }
   }
 
   Trace { limits, frames, edges: used.sorted() }
@@ -75,12 +89,16 @@ fn edge_holding(ticket: Int, numbers: [Int], edges: [Edge]) -> Int {
 
 // Each call has to ask for the numbers of exactly the next `budget` steps, and the forest has to
 // come from the call that takes the last step. After each call, the sampler has to show the plain
-// version's state.
-fn expect_plain_steps(graph: Graph, seed: Int, budget: Size) {
-  trace = plain_wilson(graph.node_count(), graph.edges(), seed)
-  var rng = random.new(seed), sampler = Sampler.new(graph)
+// version's state. A call's budget is cut short where a request is due.
+fn expect_plain_steps(graph: Graph, seed: Int, full_budget: Size, requests: [Request] = []) {
+  trace = plain_wilson(graph.node_count(), graph.edges(), seed, requests)
+  var rng = random.new(seed), sampler = Sampler.new(graph), steps = 0
   pieces = Set.of(model.piece_labels(graph.node_count(), graph.edges()))
-  for first in 0..trace.limits.size by budget {
+  while steps < trace.limits.size {
+    model.make_due_requests(edit sampler, requests)
+    first = steps
+    due = requests.first_where(request => request.steps > first)?.steps else Int.max_value()
+    budget = min(full_budget, due - first)
     is_last = first + budget >= trace.limits.size
     if is_last and trace.edges is none { return }
 
@@ -96,6 +114,7 @@ fn expect_plain_steps(graph: Graph, seed: Int, budget: Size) {
     steps = min(first + budget, trace.limits.size)
     frame = trace.frames[steps - 1]
     expect sampler.settled() == frame.settled and sampler.walk() == frame.walk
+    expect List.filled_by(graph.node_count(), node => sampler.is_joined(node)) == frame.joined
     expect sampler.progress() == Progress {
       steps,
       numbers_used: trace.limits[..steps].count(limit => limit is not none),
@@ -121,6 +140,16 @@ test "the steps are the plain version's, whatever the weights and the budget" (
 test "so they are in a maze, at small and large budgets" {
   graph = Graph.new(400, model.reweighted(model.grid(20, 20), 50_000, 1))
   expect_plain_steps(graph, 2, each(1, 2, 3, 64, 999, 1000, 1001))
+}
+
+test "so they are with requests" (small: Small, budget: Budget, seed: Int) {
+  graph = small.graph() else return
+  expect_plain_steps(graph, seed, budget, model.drawn_requests(graph.node_count(), 6, 3, ~seed))
+}
+
+test "so they are in a maze, with requests that are close together or far apart" {
+  graph = Graph.new(400, model.grid(20, 20))
+  expect_plain_steps(graph, 2, each(1, 64), model.drawn_requests(400, 300, each(4, 30, 400), 3))
 }
 
 test "so they are where each node has hundreds of edges" {
