@@ -2,6 +2,7 @@
 // exact chance, with no statistics.
 
 import big { Nat }
+import random
 import ./tests/model { Small }
 import ./walker { Move }
 
@@ -9,7 +10,7 @@ import ./walker { Move }
 data Branch { sampler: Sampler, mass: Nat }
 
 // Runs that agree on this have the same future, so they're followed as one.
-data State { at: Size, path: List<Move>, chosen: List<u32> }
+data State { at: Size, path: List<Move>, chosen: List<u32>, turn: Size, requested: Size? }
 
 data Asked { limit: Int }
 
@@ -21,7 +22,18 @@ fn ways_forward(sampler: Sampler) -> Int {
   1
 }
 
-fn after_one_step(branches: [Branch]) -> List<Branch> {
+// A player who watches, and may request a node after any step. The seed says which node for each
+// thing that there is to see.
+fn react(edit sampler: Sampler, player: Int) {
+  var seed = player ^ sampler.progress().steps
+  for number in sampler.settled().sorted() + sampler.walk() { seed = seed *% 31 +% number }
+
+  var rng = random.new(seed)
+  node = rng.below(2 * sampler.graph.node_count())
+  if node < sampler.graph.node_count() { sampler.request(node) }
+}
+
+fn after_one_step(branches: [Branch], player: Int?) -> List<Branch> {
   ways = branches.map(branch => ways_forward(branch.sampler))
   var common = 1
   for count in ways { common = common / common.gcd(count) * count }
@@ -32,8 +44,16 @@ fn after_one_step(branches: [Branch]) -> List<Branch> {
     for number in 0..ways[index] {
       var sampler = copy branch.sampler
       _ = sampler.run(1, _ => number)
+      if player is some(seed) { react(edit sampler, seed) }
       walker = sampler.walker
-      state = State { at: walker.at, path: walker.path, chosen: walker.chosen.sorted() }
+      state = State {
+        at: walker.at,
+        path: walker.path,
+        chosen: walker.chosen.sorted(),
+        turn: walker.turn,
+        requested: walker.requested,
+      }
+
       edit joined = next.get_or_insert(state, Branch { sampler, mass: Nat.zero() })
       joined.mass = joined.mass.add(share)
     }
@@ -44,12 +64,12 @@ fn after_one_step(branches: [Branch]) -> List<Branch> {
 
 // Checks the runs that end at each step separately, which also shows that a budget favors no
 // forest.
-fn expect_proportional(graph: Graph, extra_steps: Size) {
+fn expect_proportional(graph: Graph, extra_steps: Size, player: Int? = none) {
   products = model.all_forests(graph.node_count(), graph.edges())
   total_product = nat(products.values().sum())
   var branches: List<Branch> = [Branch { sampler: Sampler.new(graph), mass: nat(1) }], endings = 0
   for _ in 0..3 * graph.node_count() + extra_steps {
-    branches = after_one_step(branches)
+    branches = after_one_step(branches, player)
     var masses = Map<List<Int>, Nat>(), total_mass = Nat.zero()
     for edit branch in branches {
       forest = branch.sampler.run(0, _ => 0) else continue
@@ -83,4 +103,15 @@ test "the 15 mazes of a 2 by 3 grid are exactly as likely as each other" {
 test "a forest's chance is exactly proportional to its weights" (small: Small) {
   set_time_limit(120s)
   expect_proportional(small.graph() else return, 4)
+}
+
+test "requests change no chance, even if they depend on what's seen" {
+  player = each(0..5)
+  expect_proportional(Graph.new(model.mixed_node_count, model.mixed_edges()), 6, player)
+  expect_proportional(Graph.new(6, model.grid(2, 3)), 6, player)
+}
+
+test "nor do they in any small graph" (small: Small, player: Int) {
+  set_time_limit(120s)
+  expect_proportional(small.graph() else return, 4, player)
 }
