@@ -1,4 +1,4 @@
-// Watches a 1000 by 1000 maze every 1,000 steps, and goes on from a save every 5 million.
+// Watches, saves and makes requests of a 1000 by 1000 maze.
 
 import random
 import spanning { Edge, Graph, Sampler }
@@ -7,6 +7,13 @@ const side = 1000
 
 fn main() {
   graph = Graph.new(side * side, doors())
+  watch_and_save(graph)
+  request_last_node(graph)
+  request_all_the_time(graph)
+}
+
+// Looks every 1,000 steps, and goes on from a save every 5 million.
+fn watch_and_save(graph: Graph) {
   var rng = random.new(1), sampler = Sampler.new(graph), collected = List<Size>(), saves = 0
   var whole_rng = random.new(1)
   whole = spanning.sample(graph, limit => whole_rng.below(limit))
@@ -37,6 +44,41 @@ fn main() {
   Console.print("{sampler.progress().steps} steps and {saves} saves in {time}")
   if collected.sorted() != whole.edges { panic("the settled edges aren't the maze's") }
   if saves == 0 { panic("it was never saved") }
+  if time > 60s { panic("it should take seconds") }
+}
+
+fn request_last_node(graph: Graph) {
+  start = Clock.monotonic()
+  last = side * side - 1
+  var rng = random.new(1), sampler = Sampler.new(graph)
+  sampler.request(last)
+  while not sampler.is_joined(last) { _ = sampler.run(1, limit => rng.below(limit)) }
+
+  path = sampler.settled()
+  steps = sampler.progress().steps
+  maze = sampler.run(1 << 56, limit => rng.below(limit)) else panic("it should have finished")
+  time = Clock.monotonic() - start
+  Console.print("The last node was joined after {steps} steps, and the rest in {time}")
+  if maze.path(1001, last) != path { panic("the first edges aren't the path from node 1001") }
+  if time > 60s { panic("it should take seconds") }
+}
+
+// This would take many minutes if a request's time depended on the graph's size.
+fn request_all_the_time(graph: Graph) {
+  start = Clock.monotonic()
+  var rng = random.new(1), player = random.new(2), sampler = Sampler.new(graph), requests = 0
+  while sampler.run(100, limit => rng.below(limit)) is none {
+    sampler.request(player.below(side * side))
+    requests += 1
+    if requests % 250_000 == 0 { sampler = Sampler.restore(sampler.save(), graph) }
+  }
+
+  time = Clock.monotonic() - start
+  Console.print("{requests} requests in {time}")
+  for node in 0..side * side {
+    if not sampler.is_joined(node) { panic("node {node} isn't joined") }
+  }
+
   if time > 60s { panic("it should take seconds") }
 }
 
