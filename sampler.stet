@@ -109,6 +109,12 @@ pub fn Sampler.run<E>(edit self, budget: Size, below: fn(Int) -> Int fails E) ->
     every number: Size { forest.edges.has(number) == @settled_edges().has(number) }
   }
 
+  // A joined node stays joined, and a request stands until its node is.
+  claim every node: Int {
+    (if (old self).has_joined(node) { @has_joined(node) })
+      and if (old self).puts_first(node) { @puts_first(node) }
+  }
+
   @advance(budget, below)
   if not @is_done() { return none }
   proof finished_walks_join(self)
@@ -117,6 +123,9 @@ pub fn Sampler.run<E>(edit self, budget: Size, below: fn(Int) -> Int fails E) ->
 
 pub fn Sampler.is_done(self) -> Bool {
   claim result == (@walker.at == @graph.merged.table.size())
+  claim if result {
+    every node in 0..@graph.node_count() { @has_joined(node) }
+  }
 
   @walker.is_done()
 }
@@ -167,6 +176,9 @@ pub fn Sampler.walk(self) -> List<Size> {
 // Whether the node's tree grows from it, or settled edges lead from it to the node that its tree
 // grows from. A node that isn't in the graph is never joined.
 pub fn Sampler.is_joined(self, node: Int) -> Bool {
+  claim never panics
+  claim result == @has_joined(node)
+
   group = @graph.merged.group_of.get(node) else return false
   @walker.is_attached(group)
 }
@@ -174,9 +186,25 @@ pub fn Sampler.is_joined(self, node: Int) -> Bool {
 // Has the next walk begin at this node, in place of any earlier request, unless it's already
 // joined. A walk that's under way comes first, since dropping it would favor some trees.
 pub fn Sampler.request(edit self, node: Int) fails UnknownNode {
+  claim never panics
+  claim fails == not 0 <= node < @graph.node_count()
+  claim if fails or (old self).has_joined(node) {
+    identical(self, old self)
+  } else {
+    @walker.stage() == (old @walker).stage().with_request(@graph.merged.group_of[node])
+  }
+
+  claim if succeeds { @puts_first(node) }
+
+  // It takes no step and no number, and never drops a walk or an edge.
+  claim identical(@graph, old @graph)
+    and @steps == old @steps
+    and @numbers_used == old @numbers_used
+  claim @walker.path == old @walker.path and @walker.chosen == old @walker.chosen
+
   group = @graph.merged.group_of.get(node) else fail UnknownNode { node }
   if @walker.is_attached(group) { return }
-  @walker.request(group)
+  @walker.request(group, proof_only(@graph.merged))
   @origin = proof_only(@walker.stage())
   @history = proof_only([])
 }
@@ -189,7 +217,7 @@ pub fn Sampler.save(self) -> List<u8> {
     numbers_used: @numbers_used,
     start: @walker.start(),
     walk: @walker.path.map(move => move.edge),
-    chosen: @walker.chosen,
+    chosen: copy @walker.chosen,
   }
 
   save.encode(@walker.detour())
@@ -224,6 +252,7 @@ fn Sampler.advance<E>(edit self, budget: Size, below: fn(Int) -> Int fails E) {
   claim if succeeds and not @is_done() { @history.size == (old @history).size + budget }
   claim numbers_in(@history) == numbers_in(old @history) + ask.calls.filter_map(call => call.result)
   claim (old @walker.chosen).is_prefix_of(@walker.chosen)
+  claim @keeps_request_of(old self)
   claim @steps == min(old @steps + @history.size - (old @history).size, Int.max_value())
   claim @numbers_used
     == min(old @numbers_used + ask.calls.filter_map(call => call.result).size, Int.max_value())
@@ -235,6 +264,8 @@ fn Sampler.advance<E>(edit self, budget: Size, below: fn(Int) -> Int fails E) {
     invariant taken
       == ask.calls.filter_map(call => call.result).size + @walker.plain_steps() - plain_before
     invariant (old @history).is_prefix_of(@history) and @history.size == (old @history).size + taken
+
+    invariant @keeps_request_of(old self)
 
     // No number is dropped or used twice.
     invariant numbers_in(@history)
@@ -314,8 +345,26 @@ fn forest_of(graph: Graph, chosen: [u32]) -> Forest {
   forest
 }
 
-// The claims are written in terms of this definition, which is never compiled.
+// The claims are written in terms of these definitions, which are never compiled.
 
 internal spec fn Sampler.settled_edges(self) -> [Int] {
   @graph.required_edges.map(number => Int(number)) + @walker.chosen.map(number => Int(number))
+}
+
+// The node's group is an anchor, or is at an end of an attached edge.
+internal spec fn Sampler.has_joined(self, node: Int) -> Bool {
+  0 <= node < @graph.merged.group_of.size
+    and @graph.merged.is_reached(@walker.chosen, @graph.merged.group_of[node])
+}
+
+// The node is joined, or else its group is the requested one.
+internal spec fn Sampler.puts_first(self, node: Int) -> Bool {
+  0 <= node < @graph.merged.group_of.size
+    and (@has_joined(node) or @walker.requested == @graph.merged.group_of[node])
+}
+
+spec fn Sampler.keeps_request_of(self, earlier: Sampler) -> Bool {
+  if earlier.walker.requested is some(group) {
+    @walker.requested == group or @graph.merged.is_reached(@walker.chosen, group)
+  }
 }

@@ -84,7 +84,7 @@ internal fn Walker.restore(
   }
 
   walker.turn = detour?.turn else start
-  if walker.turn > walker.marks.size { return none }
+  if max(start, walker.turn) > walker.marks.size { return none }
   if not walker.marks[..walker.turn].all(mark => mark.is_attached) { return none }
 
   walker.requested = detour?.requested
@@ -93,7 +93,8 @@ internal fn Walker.restore(
   if walk.is_empty() and start != walker.next_start() { return none }
   walker.at = start
   for index, number in walk {
-    invariant walker.is_sound(merged) and walker.path.size == index
+    invariant walker.has_true_marks(merged) and walker.path.size == index
+    invariant if index == 0 { walker.at == start }
     invariant every saved: Walker {
       if saved.is_saved_as(merged, chosen, start, walk, detour) {
         walker.path == saved.path[..index] and walker.at == saved.group_at(index)
@@ -127,7 +128,12 @@ internal fn Walker.detour(self) -> Detour? {
 // The group that the walker goes to whenever it has no path.
 fn Walker.next_start(self) -> Size { @requested else @turn }
 
-internal fn Walker.request(edit self, group: Size) {
+internal fn Walker.request(edit self, group: Size, merged: ProofOnly<Merged>) {
+  proved require @is_sound(merged) and group < @marks.size and not @is_attached(group)
+
+  claim never panics
+  claim @is_sound(merged) and @stage() == (old self).stage().with_request(group)
+
   @requested = group
   if @path.is_empty() { @at = group }
 }
@@ -160,7 +166,7 @@ internal inline fn Walker.move(edit self, merged: Merged, number: Int) {
   @cross(exit.edge, exit.target)
   spec taken = Move { from: u32(before.at), edge: exit.edge }
   proof weight_is_share(merged.edges, merged.group_of, before.at, exit.edge, number)
-  prove @path == without_loop(before.path + [taken], @at)
+  prove @path == without_loop(before.path + [taken], exit.target)
 }
 
 inline fn Walker.cross(edit self, edge: u32, target: u32) {

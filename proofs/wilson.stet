@@ -3,9 +3,17 @@
 
 part of walker
 
-internal spec data Stage { at: Int, path: List<Move>, chosen: List<u32> }
+internal spec data Stage {
+  at: Int,
+  path: List<Move>,
+  chosen: List<u32>,
+  turn: Int = 0,
+  requested: Int? = none,
+}
 
-internal spec fn Walker.stage(self) -> Stage { Stage { at: @at, path: @path, chosen: @chosen } }
+internal spec fn Walker.stage(self) -> Stage {
+  Stage { at: @at, path: @path, chosen: @chosen, turn: @turn, requested: @requested }
+}
 
 // The walker moves at random until it's in a tree.
 internal spec fn Stage.needs_number(self, merged: Merged) -> Bool {
@@ -22,12 +30,27 @@ internal spec fn Stage.moved(self, merged: Merged, number: Int) -> Stage {
   edge = merged.edges[picked]
   target = merged.group_of[if merged.group_of[edge.a] == @at { edge.b } else { edge.a }]
   path = @path + [Move { from: u32(@at), edge: u32(picked) }]
-  Stage { at: target, path: without_loop(path, target), chosen: @chosen }
+  Stage { ..self, at: target, path: without_loop(path, target) }.turned()
 }
 
 internal spec fn Stage.attached(self) -> Stage {
-  last = @path.last() else return Stage { ..self, at: @at + 1 }
-  Stage { at: last.from, path: @path[..@path.size - 1], chosen: @chosen + [last.edge] }
+  last = @path.last() else return Stage { ..self, at: @turn + 1, turn: @turn + 1 }
+  Stage {
+    at: last.from,
+    path: @path[..@path.size - 1],
+    chosen: @chosen + [last.edge],
+    turn: @turn,
+    requested: if @requested == Int(last.from) { none } else { @requested },
+  }.turned()
+}
+
+internal spec fn Stage.with_request(self, group: Int) -> Stage {
+  Stage { ..self, requested: group }.turned()
+}
+
+// With no walk under way, the next one is from the requested group, or else in the usual order.
+spec fn Stage.turned(self) -> Stage {
+  if @path.size == 0 { Stage { ..self, at: @requested else @turn } } else { self }
 }
 
 // The path up to where it first came to this group.
@@ -66,14 +89,20 @@ internal proof fn weight_is_share(
   if picked < earlier.size { weight_is_share(earlier, group_of, group, picked, number) }
 }
 
-// What the walker keeps true, so that its marks can stand in for searches.
 internal spec fn Walker.is_sound(self, merged: Merged) -> Bool {
+  @has_true_marks(merged) and if @path.size == 0 { @at == (@requested else @turn) }
+}
+
+// What the walker keeps true, so that its marks can stand in for searches.
+spec fn Walker.has_true_marks(self, merged: Merged) -> Bool {
   @marks.size == merged.table.size()
     and @at <= @marks.size
     and merged.grows_trees(@chosen)
     and (every group, mark in @marks { mark.is_attached == merged.is_reached(@chosen, group) })
     and (every index in 0..@path.size { @is_on_path(merged, index) })
-    and every group in 0..@group_at(0) { @marks[group].is_attached }
+    and @turn <= @marks.size
+    and (every group in 0..@turn { @marks[group].is_attached })
+    and if @requested is some(group) { group < @marks.size and not @marks[group].is_attached }
 }
 
 internal spec fn Walker.is_saved_as(
