@@ -2,9 +2,12 @@
 //
 // A list stands in for the caller's `below`. It may hold anything, and may run out.
 
+import ./exits { leaves }
 import ./forest { Forest }
 import ./graphs { Graph }
-import ./sampler { BadNumber, Sampler, ask, pausing_changes_nothing }
+import ./sampler {
+  BadNumber, Sampler, ask, first_move_is_from, pausing_changes_nothing, same_steps_agree,
+}
 import ./saves { checksum_shows_change }
 import ./spanning
 
@@ -24,15 +27,17 @@ pub fn budgets_agree(graph: Graph, numbers: [Int], budgets: [Size], others: [Siz
 }
 
 fn run_in_stages(edit paused: Sampler, budgets: [Size], numbers: [Int]) -> Forest? {
-  proved require paused.began_afresh() and paused.numbers() == []
+  proved require paused.numbers() == []
 
-  claim if succeeds and result is some(forest) {
-    paused.is_sample_of(old paused.graph, numbers, forest)
-  }
+  claim identical(paused.graph, old paused.graph)
+  claim paused.first_stage() == (old paused).first_stage()
+  claim if succeeds { paused.numbers().is_prefix_of(numbers) }
+  claim if succeeds and result is some(forest) { paused.has_made(forest) }
 
   var used: Size = 0
   for budget in budgets {
-    invariant paused.began_afresh() and paused.numbers() == numbers[..used]
+    invariant paused.first_stage() == (old paused).first_stage()
+    invariant paused.numbers() == numbers[..used]
 
     if run_on(edit paused, budget, numbers, edit used) is some(forest) { return forest }
   }
@@ -53,15 +58,17 @@ pub fn restoring_agrees(graph: Graph, numbers: [Int], budgets: [Size], others: [
 
 fn run_from_saves(edit paused: Sampler, budgets: [Size], numbers: [Int]) -> Forest?
     fails OutOfNumbers | BadNumber {
-  proved require paused.began_afresh() and paused.numbers() == []
+  proved require paused.numbers() == []
 
-  claim if succeeds and result is some(forest) {
-    paused.is_sample_of(old paused.graph, numbers, forest)
-  }
+  claim identical(paused.graph, old paused.graph)
+  claim paused.first_stage() == (old paused).first_stage()
+  claim if succeeds { paused.numbers().is_prefix_of(numbers) }
+  claim if succeeds and result is some(forest) { paused.has_made(forest) }
 
   var used: Size = 0
   for budget in budgets {
-    invariant paused.began_afresh() and paused.numbers() == numbers[..used]
+    invariant paused.first_stage() == (old paused).first_stage()
+    invariant paused.numbers() == numbers[..used]
 
     var restored = round_trip(paused)
     restored.recall(proof_only(paused))
@@ -72,10 +79,62 @@ fn run_from_saves(edit paused: Sampler, budgets: [Size], numbers: [Int]) -> Fore
   none
 }
 
+// Two samplers in the same state, whatever requests led to it, are given the same numbers. They
+// pause at different places, and one is saved and restored at each. After the same number of steps,
+// they're in the same state again.
+pub fn stages_agree(
+  edit one: Sampler,
+  edit other: Sampler,
+  numbers: [Int],
+  budgets: [Size],
+  others: [Size],
+) {
+  proved require identical(one.graph, other.graph) and one.stage() == other.stage()
+
+  claim if succeeds and one.steps_since() == other.steps_since() { one.stage() == other.stage() }
+
+  // This starts both histories here.
+  one = round_trip(one)
+  other = round_trip(other)
+
+  _ = run_from_saves(edit one, budgets, numbers)
+  _ = run_in_stages(edit other, others, numbers)
+  prove if one.steps_since() == other.steps_since() { one.stage() == other.stage() } by {
+    same_steps_agree(one, other, numbers)
+  }
+}
+
+// They still are if both then request the same node, so this holds for any series of requests.
+pub fn requests_agree(edit one: Sampler, edit other: Sampler, node: Int) {
+  proved require identical(one.graph, other.graph) and one.stage() == other.stage()
+
+  claim one.stage() == other.stage()
+
+  one.request(node)
+  other.request(node)
+}
+
+// With no walk under way, a request's walk begins at the very next step.
+pub fn walk_begins_at_request(edit paused: Sampler, node: Int, numbers: [Int]) {
+  proved require paused.puts_first(node) and not paused.is_joined(node) and paused.walk() == []
+
+  spec merged = (old paused).graph.merged
+  claim if succeeds {
+    paused.walk().size == 1
+      and leaves(merged.edges[paused.walk()[0]], merged.group_of, merged.group_of[node])
+  }
+
+  spec before = paused
+  var used: Size = 0
+  _ = paused.run(1, limit => next_number(limit, numbers, edit used))
+  proof first_move_is_from(before, paused, node)
+}
+
 // A sampler's own save is never refused, and the restored sampler shows all that it did.
 pub fn round_trip(paused: Sampler) -> Sampler {
   claim never panics
-  claim result.is_level_with(paused)
+  claim result.is_level_with(paused) and result.first_stage() == paused.stage()
+  claim result.numbers() == []
   claim result.progress() == paused.progress() and result.is_done() == paused.is_done()
   claim result.settled() == paused.settled() and result.walk() == paused.walk()
 
@@ -104,7 +163,7 @@ fn run_on(edit paused: Sampler, budget: Size, numbers: [Int], edit used: Size) -
   claim terminates
 
   claim identical(paused.graph, old paused.graph)
-  claim paused.began_afresh() == (old paused).began_afresh()
+  claim paused.first_stage() == (old paused).first_stage()
   claim if succeeds and result is some(forest) { paused.has_made(forest) }
   claim old used <= used <= numbers.size
   claim if fails BadNumber(_) {

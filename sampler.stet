@@ -2,6 +2,7 @@
 
 part proofs/pausing
 
+import ./exits { leaves }
 import ./forest { Forest, keeps_roots, roots_are_sound }
 import ./graphs { Graph, are_kept, has_a_way_out, walks_span }
 import ./merged { Merged }

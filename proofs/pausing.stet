@@ -24,6 +24,20 @@ pub proof fn pausing_changes_nothing(one: Sampler, other: Sampler, numbers: [Int
   }
 }
 
+// So do two that have taken the same number of steps, whether or not they've finished.
+internal proof fn same_steps_agree(one: Sampler, other: Sampler, numbers: [Int]) {
+  require identical(one.graph, other.graph), one.origin == other.origin
+  require one.history.size == other.history.size
+  require numbers_in(one.history).is_prefix_of(numbers),
+    numbers_in(other.history).is_prefix_of(numbers)
+
+  claim one.walker.stage() == other.walker.stage()
+
+  histories_agree(
+    one.graph.merged, one.origin, one.history, other.history, numbers, one.history.size,
+  )
+}
+
 proof fn histories_agree(
   merged: Merged,
   first: Stage,
@@ -87,6 +101,17 @@ spec fn replayed(merged: Merged, first: Stage, history: [Int?]) -> Stage {
   }
 }
 
+internal proof fn first_move_is_from(before: Sampler, after: Sampler, node: Int) {
+  spec merged = before.graph.merged
+
+  require before.puts_first(node), not before.has_joined(node), before.walker.path.size == 0
+  require identical(before.graph, after.graph), before.origin == after.origin
+  require before.history.is_prefix_of(after.history), after.history.size == before.history.size + 1
+
+  claim after.walker.path.size == 1
+  claim leaves(merged.edges[after.walker.path[0].edge], merged.group_of, merged.group_of[node])
+}
+
 proof fn finished_walks_join(sampler: Sampler) {
   require sampler.walker.at == sampler.graph.merged.table.size()
 
@@ -115,6 +140,13 @@ internal spec fn Sampler.is_level_with(self, other: Sampler) -> Bool {
 internal spec fn Sampler.began_afresh(self) -> Bool {
   @origin == Stage { at: 0, path: [], chosen: [] }
 }
+
+internal spec fn Sampler.stage(self) -> Stage { @walker.stage() }
+
+// Where its history begins, and how many steps that has.
+internal spec fn Sampler.first_stage(self) -> Stage { @origin }
+
+internal spec fn Sampler.steps_since(self) -> Int { @history.size }
 
 // The numbers that the sampler has used so far.
 internal spec fn Sampler.numbers(self) -> [Int] { numbers_in(@history) }

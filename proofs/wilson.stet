@@ -59,6 +59,10 @@ spec fn without_loop(path: [Move], group: Int) -> [Move] {
 }
 
 spec fn picked_edge(edges: [Edge], group_of: [Size], group: Int, number: Int) -> Int {
+  claim if 0 <= number < weight_out(edges, group_of, group) {
+    0 <= result < edges.size and leaves(edges[result], group_of, group)
+  }
+
   if edges.size == 0 { return -1 }
   earlier = edges[..edges.size - 1]
   if number >= weight_out(earlier, group_of, group) { return edges.size - 1 }
