@@ -36,7 +36,6 @@ fn run_in_stages(edit paused: Sampler, budgets: [Size], numbers: [Int]) -> Fores
 
   var used: Size = 0
   for budget in budgets {
-    invariant paused.first_stage() == (old paused).first_stage()
     invariant paused.numbers() == numbers[..used]
 
     if run_on(edit paused, budget, numbers, edit used) is some(forest) { return forest }
@@ -67,7 +66,6 @@ fn run_from_saves(edit paused: Sampler, budgets: [Size], numbers: [Int]) -> Fore
 
   var used: Size = 0
   for budget in budgets {
-    invariant paused.first_stage() == (old paused).first_stage()
     invariant paused.numbers() == numbers[..used]
 
     var restored = round_trip(paused)

@@ -261,11 +261,12 @@ fn Sampler.advance<E>(edit self, budget: Size, below: fn(Int) -> Int fails E) {
   plain_before = @walker.plain_steps()
   var taken: Size = 0
   while taken < budget and not @is_done() {
+    // Each step is counted, adds to the history and keeps the request. The prover can work some of
+    // this out, but only by a long search.
     invariant taken <= budget and @steps == old @steps and @numbers_used == old @numbers_used
     invariant taken
       == ask.calls.filter_map(call => call.result).size + @walker.plain_steps() - plain_before
     invariant (old @history).is_prefix_of(@history) and @history.size == (old @history).size + taken
-
     invariant @keeps_request_of(old self)
 
     // No number is dropped or used twice.
