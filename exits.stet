@@ -151,13 +151,16 @@ internal fn total_weight(exits: [Exit]) -> Int { exits.last()?.running_total els
 
 // Each exit is picked by as many of the numbers below the total weight as its own weight.
 internal fn pick(exits: [Exit], number: Int) -> Exit {
+  proved require 0 <= number < total_weight(exits)
+
   claim any at, exit in exits {
     exit == result
       and number < exit.running_total
       and (at == 0 or exits[at - 1].running_total <= number)
   }
 
-  exits[exits.partition_point(exit => exit.running_total <= number)]
+  // The last exit takes whatever is left, so leaving it out of the search often saves a round.
+  exits[exits[..exits.size - 1].partition_point(exit => exit.running_total <= number)]
 }
 
 // The claims are written in terms of these definitions, which are never compiled.
