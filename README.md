@@ -1,5 +1,5 @@
 # spanning
-A Stet package that connects every node of a weighted graph with a random loop-free set of edges, by Wilson's algorithm. A tree's chance is proportional to the product of its edge weights. You can require or ban edges, pause at a step budget, watch or save a paused sample, and get the exact chance that each edge is used.
+A Stet package that connects every node of a weighted graph with a random loop-free set of edges, by Wilson's algorithm. A tree's chance is proportional to the product of its edge weights. You can require or ban edges, pause at a step budget, watch or save a paused sample, say which node is joined next, and get the exact chance that each edge is used.
 
 Add it with `stet add PATH/TO/THIS/FOLDER you/spanning`.
 
@@ -38,7 +38,9 @@ demo/main.stet draws a maze half made, with its walk marked, and then solves it.
 | `sampler.progress()` | The counts of `steps`, `numbers_used` and `settled_edges`, and the `total_edges` that the forest will have. |
 | `sampler.settled(after = 0)` | The edges that are sure to be in the forest, leaving out the first `after`. The required ones come first, in ascending order, and then the others as they were attached. |
 | `sampler.walk()` | The edges that the present walk has crossed and that aren't yet erased or attached, in the order crossed. |
-| `sampler.save()` | The sampler as bytes, at most 200 plus 8 for each node. |
+| `sampler.is_joined(node)` | Whether the node's tree grows from it, or settled edges lead from it to the node that its tree grows from. It's false for a node that isn't in the graph. |
+| `sampler.request(node)` | Has the node joined ahead of those that are waiting for their turn. It fails with `UnknownNode` if the node isn't in the graph. |
+| `sampler.save()` | The sampler as bytes, with any request, at most 200 plus 8 for each node. |
 | `Sampler.restore(bytes, graph)` | A sampler that goes on as the saved one would have. It fails with the `BadSave` `:damaged`, or else `:another_graph`. |
 | `spanning.sample(graph, below)` | Returns a `Forest`, however many steps that takes. |
 | `forest.edges`, `.roots`, `.places` | The edges that are used, the root of each connected piece, and each node's root, depth and link to its parent. |
@@ -62,6 +64,29 @@ demo/main.stet draws a maze half made, with its walk marked, and then solves it.
 **Speed.** A 1000 by 1000 grid takes about a second, and the chances of a 100-node piece from 0.02 to 5 seconds, as the weights grow (bench/main.stet). `max_nodes` doesn't limit the number of pieces or edges, and with huge weights, 100,000 edges add about 6 seconds. Sampling takes about 150 bytes for each node, even one with no edges, so limit a node count that comes from outside.
 
 Random walks are slow on some graphs, even if only one tree is possible. A chain or a ring of n nodes takes about n² steps, which is 3 minutes for 100,000 nodes. Heavy clusters joined by light edges take about as many steps as the ratio of their weights, so a chain of four nodes with weights 10^12, 1 and 10^12 takes hours. Requiring an edge that every tree needs saves that time, and changes no chance. Use a budget for a graph that isn't your own.
+
+## Choosing which node is joined next
+Walks start from the nodes in ascending order. Between calls, you can request a node, and the next walk starts there. After that node is joined, the usual order goes on.
+
+```stet
+import random
+import you/spanning { Edge, Graph, Sampler }
+
+fn main() {
+  ring = Graph.new(10, List.filled_by(10, node => Edge { a: node, b: (node + 1) % 10 }))
+  var rng = random.new(7), sampler = Sampler.new(ring)
+
+  sampler.request(8)  // A game would do this whenever the player moves.
+  while not sampler.is_joined(8) { _ = sampler.run(1, limit => rng.below(limit)) }
+
+  Console.print("{sampler.settled()}")  // [9, 8]
+}
+```
+- **With requests, the same numbers may well give another forest.** To repeat a sample, make the same requests after the same steps. Each tree's chance stays the same, even if what you request depends on what you see.
+- **A walk that's under way comes first,** until it's attached or its loops have erased all of it, since dropping it would favor some trees.
+- A new request replaces the one before it, but one for a joined node changes nothing, and nor does one that's refused. Nodes that required edges join count as one.
+- Checking and requesting take no step and no number, and their time doesn't depend on the graph's size. Nor is it a step to turn to the requested node, or back.
+- A tree grows from its piece's heaviest node, or the lowest of those that tie, whatever its root is. A walk has to reach that tree, so an early request can take most of the sample's steps. In one 1000 by 1000 maze, the far corner took 30 million.
 
 ## Stopping in one run and finishing in another
 Save your generator with the sampler. If you seeded it again instead, it would repeat numbers that the walks have used, which gives another tree and can skew the chances.
@@ -106,7 +131,11 @@ A save's checksum only covers the sampler's own bytes, and not the generator's.
 - A graph whose required edges form a loop is refused. Every refusal names a fault that's really there, such as the edges of a real loop, and a graph with none of those faults is accepted.
 - A sampler takes just the steps of Wilson's algorithm, as proofs/wilson.stet writes them. Each move asks for a number below the total weight of the ways out, and each of those is picked by as many numbers as its weight. Each loop is erased, and the forest is the required edges plus what the walks left.
 - `run` takes exactly `budget` steps, unless it finishes or fails first. It uses each number that `below` returns once and in order, apart from one that's out of range. Given a list of numbers, it always ends and never panics.
-- Two new samplers of a graph that are given the same numbers finish with the same forest, wherever each one paused. `sample` gives that forest too.
+- Two new samplers of a graph that are given the same numbers and no requests finish with the same forest, wherever each one paused. `sample` gives that forest too.
+- With requests too, two samplers in the same state that are given the same numbers, and the same requests after the same steps, stay in the same state, wherever they pause, and even if one is saved and restored at every pause.
+- A request is refused just when its node isn't in the graph. If it's refused or its node is joined, it changes nothing. It never changes the counts, the settled edges or the walk.
+- Once a node is requested, no walk begins from any other until it's joined or another is requested. If no walk is under way, its own begins at the next step.
+- A node that's joined stays joined, and every node of a finished sampler is joined.
 - `run` and `sample` never give up. They only fail if `below` fails or gives a number out of range.
 - The settled edges only grow at their end, hold no edge twice, and finish as exactly the forest's. The walk is the algorithm's loop-free path, and has no required or banned edge. The counts go up by just the steps that are taken and the numbers that are accepted.
 - A sampler's save is never refused on its own graph, and the restored sampler shows all that the saved one did. Saving and restoring at every pause gives the same forest as never doing so.
@@ -116,14 +145,16 @@ A save's checksum only covers the sampler's own bytes, and not the generator's.
 
 **Where the proofs stop.** They say what happens for each list of numbers, and nothing about chances. Those about `run` and `sample` are checked for the `below` functions that this package gives them. For each, one of those reads from any list (proved.stet). They all take the claims of Stet's own libraries as given, and suppose that memory doesn't run out.
 
-**Checked on every call:** `run` fails if a number is out of range. `restore` refuses a save whose edges don't make trees and a loop-free walk. `path` panics if a node isn't in the forest, and `edge_chances` would panic if one of its divisions weren't exact or a chance came out below 0 or above 1.
+**Checked on every call:** `run` fails if a number is out of range. `restore` refuses a save whose edges don't make trees and a loop-free walk, or whose request is for a node that's joined or isn't there. `path` panics if a node isn't in the forest, and `edge_chances` would panic if one of its divisions weren't exact or a chance came out below 0 or above 1.
 
 **Only tested**
 - Those steps make a tree's chance proportional to its weights, which is Wilson's theorem, and giving up at a budget favors no tree. On small graphs, the tests follow every possible random number and compare the exact chances with a list of all the trees, for each number of steps up to a limit. On a graph of 100 nodes, they compare samples with Cayley's formula.
+- Requests change neither of those, even if they depend on what's seen. That's tested in the same exact way on small graphs.
+- The nodes that count as joined are just those that settled edges lead to from where their tree grows. Checking and requesting are quick on a large graph (test/large_maze.stet).
 - A sample finishes. Some lists of numbers would keep a walk going forever.
 - `sample` asks for no more numbers once its forest is finished.
 - `total_edges` is the size of the finished forest, and looking is quick on a large graph (test/large_maze.stet).
-- A save keeps to its size, and the same steps give the same bytes. One that's cut short or has extra bytes is refused as damaged. Saves from the first version are still read.
+- A save keeps to its size, and the same steps and requests give the same bytes. One that's cut short or has extra bytes is refused as damaged. Saves from the first version are still read, and a sampler with no requests still writes the same bytes.
 - A save is restored on a graph that's built afresh, with any roots, and is refused on another graph. Graphs are told apart by a SHA-256 hash of their node count and edges.
 - The wording of each refusal's message.
 - The edge chances are exact. That's tested against the list of all the trees, with weights right up to the limit, and against Cayley's formula at 100 nodes. `to_float` gives the nearest float, and `max_nodes` holds for every piece.

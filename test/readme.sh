@@ -1,6 +1,5 @@
 #!/bin/sh
-# Builds the README's example of saving in a project of its own. Run again and again, it has to end
-# with the tree that it makes in one go.
+# Builds the README's examples of requesting and saving in a project of their own.
 set -eu
 package=$PWD
 work=$(mktemp -d)
@@ -9,7 +8,19 @@ trap 'rm -rf "$work"' EXIT
 stet new "$work/app" tool empty > /dev/null
 cd "$work/app"
 stet add "$package" you/spanning > /dev/null
-sed -n '/^## Stopping in one run/,/^```$/p' "$package/README.md" | sed '1,/^```stet$/d; $d' > src/main.stet
+
+use_example() {
+  sed -n "/^## $1/,/^\`\`\`\$/p" "$package/README.md" | sed '1,/^```stet$/d; $d' > src/main.stet
+}
+
+# This one has to print what its comment says.
+use_example 'Choosing which node'
+stet needs --fix
+stet build src/main.stet --dev -o requesting
+test "$(./requesting)" = "$(sed -n 's|.*Console.print.*// ||p' src/main.stet)"
+
+# Run again and again, this one has to end with the tree that it makes in one go.
+use_example 'Stopping in one run'
 stet needs --fix
 stet build src/main.stet --dev -o in_stages
 sed -i 's/sampler.run(20,/sampler.run(1000000,/' src/main.stet
