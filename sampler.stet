@@ -261,8 +261,7 @@ fn Sampler.advance<E>(edit self, budget: Size, below: fn(Int) -> Int fails E) {
   plain_before = @walker.plain_steps()
   var taken: Size = 0
   while taken < budget and not @is_done() {
-    // Each step is counted, adds to the history and keeps the request. The prover can work some of
-    // this out, but only by a long search.
+    // Each step is counted, adds to the history and keeps the request.
     invariant taken <= budget and @steps == old @steps and @numbers_used == old @numbers_used
     invariant taken
       == ask.calls.filter_map(call => call.result).size + @walker.plain_steps() - plain_before
