@@ -125,32 +125,42 @@ fn main() {
 A save's checksum only covers the sampler's own bytes, and not the generator's.
 
 ## How sure it is
-**Proved**
+**Proved about graphs and forests**
 - Each connected piece gets one tree, which joins all of its nodes, has no loop, and has one fewer edge than it has nodes. Its root is the one that you named, or else its lowest node.
-- A result has every required edge, and no banned one.
-- A graph whose required edges form a loop is refused. Every refusal names a fault that's really there, such as the edges of a real loop, and a graph with none of those faults is accepted.
-- A sampler takes just the steps of Wilson's algorithm, as proofs/wilson.stet writes them. Each move asks for a number below the total weight of the ways out, and each of those is picked by as many numbers as its weight. Each loop is erased, and the forest is the required edges plus what the walks left.
-- `run` takes exactly `budget` steps, unless it finishes or fails first. It uses each number that `below` returns once and in order, apart from one that's out of range. Given a list of numbers, it always ends and never panics.
-- Two new samplers of a graph that are given the same numbers and no requests finish with the same forest, wherever each one paused. `sample` gives that forest too.
-- With requests too, two samplers in the same state that are given the same numbers, and the same requests after the same steps, stay in the same state, wherever they pause, and even if one is saved and restored at every pause.
-- A request is refused just when its node isn't in the graph. If it's refused or its node is joined, it changes nothing. It never changes the counts, the settled edges or the walk.
-- Once a node is requested, no walk begins from any other until it's joined or another is requested. If no walk is under way, its own begins at the next step.
-- A node that's joined stays joined, and every node of a finished sampler is joined.
-- `run` and `sample` never give up. They only fail if `below` fails or gives a number out of range.
-- The settled edges only grow at their end, hold no edge twice, and finish as exactly the forest's. The walk is the algorithm's loop-free path, and has no required or banned edge. The counts go up by just the steps that are taken and the numbers that are accepted.
-- A sampler's save is never refused on its own graph, and the restored sampler shows all that the saved one did. Saving and restoring at every pause gives the same forest as never doing so.
-- A save with any one byte changed is refused as damaged, on any graph.
-- `restore` ends and never panics, whatever the bytes. If it accepts them, even forged ones, `run` keeps to all that's said above about trees, required and banned edges, budgets and panics.
+- A forest has every required edge, and no banned one.
+- A graph whose required edges form a loop is refused. A graph is only ever refused for a fault that it really has, and the `Problem` names that fault.
 - `path` returns the forest's edges from one node to the other, in order and passing no node twice. It returns none just when they're in different trees.
 
-**Where the proofs stop.** They say what happens for each list of numbers, and nothing about chances. Those about `run` and `sample` are checked for the `below` functions that this package gives them. For each, one of those reads from any list (proved.stet). They all take the claims of Stet's own libraries as given, and suppose that memory doesn't run out.
+**Proved about sampling and pausing**
+- A sampler takes just the steps of Wilson's algorithm, as proofs/wilson.stet writes them. Each move asks for a number below the total weight of the ways out, and each way is picked by as many numbers as its weight. Each loop is erased, and the forest is the required edges plus what the walks left.
+- `run` takes exactly `budget` steps, unless it finishes or fails first. It uses each of your numbers once and in order, apart from one that's out of range. It always ends and never panics, so long as that's true of `below`.
+- `run` and `sample` only fail if `below` fails or gives a number out of range.
+- Pausing never changes the result. With the same graph and numbers and no requests, every new sampler finishes with the same forest, and so does `sample`. With requests, that holds of samplers that get the same ones after the same steps.
+- The settled edges only grow at their end, hold no edge twice, and finish as exactly the forest's. The walk has no loop, and no required or banned edge. The counts of steps and numbers go up by just those that are taken and accepted.
 
-**Checked on every call:** `run` fails if a number is out of range. `restore` refuses a save whose edges don't make trees and a loop-free walk, or whose request is for a node that's joined or isn't there. `path` panics if a node isn't in the forest, and `edge_chances` would panic if one of its divisions weren't exact or a chance came out below 0 or above 1.
+**Proved about requests**
+- A request is refused just when its node isn't in the graph. If it's refused or its node is joined, it changes nothing. It never changes the counts, the settled edges or the walk.
+- Once a node is requested, no walk begins from any other until it's joined or another is requested. If no walk is under way, its own begins at the next step. Nothing limits how many steps it takes to be joined.
+- A node that's joined stays joined, and every node of a finished sampler is joined.
+
+**Proved about saves**
+- A save is never refused on the `Graph` that its sampler was given, and the restored sampler shows all that the saved one did. Restoring it on a graph that you build again, as a later run has to, is only tested.
+- Saving and restoring at every pause gives the same forest as never doing so, with or without requests.
+- A save with any one byte changed is refused as damaged, on any graph.
+- `restore` ends and never panics, whatever the bytes. If it accepts them, even forged ones, `run` keeps to all that's said above about trees, required and banned edges, budgets and panics.
+
+**Where the proofs stop.** They don't show that a sample finishes, or that any chance is right. They say what happens for each list of numbers, so they use a `below` that reads from a list (proved.stet) in place of yours. They take the claims of Stet's own libraries as given, and suppose that memory doesn't run out.
+
+**Checked on every call**
+- `run` fails if a number is out of range.
+- `restore` refuses a save whose edges don't make trees and a loop-free walk, or whose request is for a node that's joined or isn't there.
+- Your call panics if `budget`, `max_nodes` or `node_count` isn't from 0 to 2^56, if `after` is negative, or if `path` is given a node that isn't in the forest. So don't use `Int.max_value()` for "no limit".
+- `edge_chances` would panic if one of its divisions weren't exact, or a chance came out below 0 or above 1.
 
 **Only tested**
-- Those steps make a tree's chance proportional to its weights, which is Wilson's theorem, and giving up at a budget favors no tree. On small graphs, the tests follow every possible random number and compare the exact chances with a list of all the trees, for each number of steps up to a limit. On a graph of 100 nodes, they compare samples with Cayley's formula.
+- A tree's chance is proportional to the product of its edge weights, which is Wilson's theorem, and giving up at a budget favors no tree. On small graphs, the tests follow every possible random number and compare the exact chances with a list of all the trees, for each number of steps up to a limit. On a graph of 100 nodes, they compare samples with Cayley's formula.
 - Requests change neither of those, even if they depend on what's seen. That's tested in the same exact way on small graphs.
-- The nodes that count as joined are just those that settled edges lead to from where their tree grows. Checking and requesting are quick on a large graph (test/large_maze.stet).
+- `is_joined` is true just when the node's tree grows from it, or settled edges lead from it to the node that its tree grows from. Checking and requesting are quick on a large graph (test/large_maze.stet).
 - A sample finishes. Some lists of numbers would keep a walk going forever.
 - `sample` asks for no more numbers once its forest is finished.
 - `total_edges` is the size of the finished forest, and looking is quick on a large graph (test/large_maze.stet).
