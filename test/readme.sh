@@ -19,10 +19,44 @@ stet needs --fix
 stet build src/main.stet --dev -o requesting
 test "$(./requesting)" = "$(sed -n 's|.*Console.print.*// ||p' src/main.stet)"
 
-# Run again and again, this one has to end with the tree that it makes in one go.
+# This one has to notice any change to its file, whether it has paused or finished.
 use_example 'Stopping in one run'
 stet needs --fix
 stet build src/main.stet --dev -o in_stages
+
+cat > src/main.tests <<'END'
+import system { FakeDisk }
+
+with Fs, Disk, FileInfo, FileControl = FakeDisk.new()
+
+fn expect_refused(damaged: List<u8>) {
+  Fs.files["paused.bin"] = damaged
+  expect main() == 1
+  expect Log.line.calls.last()?.args.s
+    == "error: the bytes aren't a whole, undamaged save of a sampler"
+  expect Fs.files["paused.bin"] == damaged
+}
+
+test "a run goes on from the file that the last one wrote, and from no other that's like it" {
+  set_time_limit(120s)
+  for _ in 0..each(1..=3) { expect main() == 0 }
+
+  whole = Fs.files["paused.bin"]
+  at = each(0..whole.size)
+  expect_refused(whole[..at])
+  expect_refused(whole[..at] + whole[at + 1..])
+  for byte in u8(0)..=255 {
+    if byte != whole[at] { expect_refused(whole[..at] + [byte] + whole[at + 1..]) }
+    expect_refused(whole[..at + 1] + [byte] + whole[at + 1..])
+  }
+
+  Fs.files["paused.bin"] = whole
+  expect main() == 0
+}
+END
+stet test src/main.tests
+
+# Run again and again, it has to end with the tree that it makes in one go.
 sed -i 's/sampler.run(20,/sampler.run(1000000,/' src/main.stet
 stet build src/main.stet --dev -o whole
 
@@ -34,7 +68,7 @@ test "$(./in_stages)" = "Paused after 40 steps"
 for _ in 1 2 3 4 5 6 7 8 9 10; do last=$(./in_stages); done
 test "$last" = "$expected"
 
-# It has to refuse a damaged file, and leave it as it was.
+# The built program has to say that a file is damaged, and leave it as it was.
 expect_refused() {
   cp damaged.bin paused.bin
   if ./in_stages 2> errors.txt || ! grep -q "aren't a whole, undamaged save" errors.txt; then
