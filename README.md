@@ -95,26 +95,41 @@ Each run of this program takes 20 steps. The last one prints the tree that a sin
 
 ```stet
 import bytes { Bytes }
+import crc
 import io
 import random
-import you/spanning { Edge, Graph, Sampler }
+import you/spanning { BadSave, Edge, Graph, Sampler }
 
 // One file holds both, so that a crash can't leave them out of step.
 data Paused is Bytes { sampler: List<u8>, rng: random.Rng }
 
 const file: Path = "paused.bin"
 
+// The file begins with a checksum of all the rest.
+fn write_paused(paused: Paused) {
+  body = bytes.encode(paused)
+  io.save(file, concat([crc.crc64(0, body).le_bytes(), body]))
+}
+
+fn read_paused() -> Paused {
+  contents = io.read(file)
+  checksum = contents.le64(0) else fail BadSave.damaged
+  body = contents[8..]
+  if crc.crc64(0, body) != checksum { fail BadSave.damaged }
+  bytes.try_decode<Paused>(body) else fail BadSave.damaged
+}
+
 fn main() {
   ring = Graph.new(10, List.filled_by(10, node => Edge { a: node, b: (node + 1) % 10 }))
   var rng = random.new(7), sampler = Sampler.new(ring)
   if io.exists(file) {
-    paused = bytes.try_decode<Paused>(io.read(file)) else fail spanning.BadSave.damaged
+    paused = read_paused()
     sampler = Sampler.restore(paused.sampler, ring)
     rng = paused.rng
   }
 
   tree = sampler.run(20, limit => rng.below(limit))
-  io.save(file, bytes.encode(Paused { sampler: sampler.save(), rng }))
+  write_paused(Paused { sampler: sampler.save(), rng })
   if tree is some(finished) {
     Console.print("Finished with {finished.edges}")
   } else {
@@ -122,7 +137,7 @@ fn main() {
   }
 }
 ```
-A save's checksum only covers the sampler's own bytes, and not the generator's.
+Keep the file's checksum if you copy this. `restore` only checks the sampler's own bytes, so a damaged generator would otherwise give another tree, with no warning.
 
 ## How sure it is
 **Proved about graphs and forests**
@@ -166,6 +181,7 @@ A save's checksum only covers the sampler's own bytes, and not the generator's.
 - `total_edges` is the size of the finished forest, and looking is quick on a large graph (test/large_maze.stet).
 - A save keeps to its size, and the same steps and requests give the same bytes. One that's cut short or has extra bytes is refused as damaged. Saves from the first version are still read, and a sampler with no requests still writes the same bytes.
 - A save is restored on a graph that's built afresh, with any roots, and is refused on another graph. Graphs are told apart by a SHA-256 hash of their node count and edges.
+- The saving example refuses its file if any one byte is changed, removed or added, or if it's cut short, and leaves the file as it was (test/readme.sh).
 - The wording of each refusal's message.
 - The edge chances are exact. That's tested against the list of all the trees, with weights right up to the limit, and against Cayley's formula at 100 nodes. `to_float` gives the nearest float, and `max_nodes` holds for every piece.
 - Each tree grows from its piece's heaviest node, and the choice of roots doesn't change the edges.

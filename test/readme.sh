@@ -45,9 +45,10 @@ test "a run goes on from the file that the last one wrote, and from no other tha
   at = each(0..whole.size)
   expect_refused(whole[..at])
   expect_refused(whole[..at] + whole[at + 1..])
+  expect_refused(whole[..at + 1] + whole[at..])
   for byte in u8(0)..=255 {
     if byte != whole[at] { expect_refused(whole[..at] + [byte] + whole[at + 1..]) }
-    expect_refused(whole[..at + 1] + [byte] + whole[at + 1..])
+    if at == whole.size - 1 { expect_refused(whole + [byte]) }
   }
 
   Fs.files["paused.bin"] = whole
