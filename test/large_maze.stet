@@ -1,7 +1,7 @@
-// Watches, saves and makes requests of a 1000 by 1000 maze.
+// Watches, saves, makes requests of and goes on running a 1000 by 1000 maze.
 
 import random
-import spanning { Edge, Graph, Sampler }
+import spanning { Edge, Forest, Graph, Sampler }
 
 const side = 1000
 
@@ -10,6 +10,7 @@ fn main() {
   watch_and_save(graph)
   request_last_node(graph)
   request_all_the_time(graph)
+  run_when_finished(graph)
 }
 
 // Looks every 1,000 steps, and goes on from a save every 5 million.
@@ -80,6 +81,31 @@ fn request_all_the_time(graph: Graph) {
   }
 
   if time > 60s { panic("it should take seconds") }
+}
+
+type Game { sampler: Sampler, maze: Forest? = none }
+
+// A game runs its sampler in every frame, and keeps what it returns.
+fn run_when_finished(graph: Graph) {
+  var rng = random.new(1), game = Game { sampler: Sampler.new(graph) }, time = 0s
+  first = game.sampler.run(1 << 56, limit => rng.below(limit)) else panic("it should have finished")
+  if first.edges.size != 999_999 { panic("the maze has {first.edges.size} edges") }
+  progress = game.sampler.progress()
+  saved = game.sampler.save()
+
+  for budget in [1000, 0] {
+    for _ in 0..600 {
+      start = Clock.monotonic()
+      game.maze = game.sampler.run(budget, _ => panic("it asked for a number"))
+      time += Clock.monotonic() - start
+      if time > 1s { panic("running a finished sampler should take no time") }
+      if game.maze != first { panic("the maze changed") }
+    }
+  }
+
+  Console.print("1200 runs of a finished sampler in {time}")
+  if game.sampler.progress() != progress { panic("the counts changed") }
+  if game.sampler.save() != saved { panic("the save changed") }
 }
 
 fn doors() -> List<Edge> {

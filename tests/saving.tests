@@ -46,6 +46,19 @@ test "a finished sampler is restored as finished, and asks for no number" {
   expect Sampler.restore(Sampler.new(Graph.new(0, [])).save(), Graph.new(0, [])).is_done()
 }
 
+test "a finished sampler that's restored with another root keeps it, and so does the first" {
+  var sampler = Sampler.new(ring())
+  expect run_on(edit sampler, 100, [1, 0])?.edges == [0, 1, 2] and sampler.progress().steps == 7
+
+  var restored = Sampler.restore(sampler.save(), Graph.new(4, model.ring_edges(), roots: [3]))
+  for _ in 0..3 {
+    forest = run_on(edit restored, 0, [])
+    expect forest?.edges == [0, 1, 2] and forest?.roots == [3]
+  }
+
+  expect run_on(edit sampler, 0, [])?.roots == [0]
+}
+
 // One sampler is restored after every step, and the other never is.
 fn expect_unaffected(graph: Graph, rerooted: Graph, seed: Int, requests: [Request] = []) {
   var rng = random.new(seed), plain = Sampler.new(graph)
