@@ -2,6 +2,7 @@
 //
 // A list stands in for the caller's `below`. It may hold anything, and may run out.
 
+import cost
 import ./exits { leaves }
 import ./forest { Forest }
 import ./graphs { Graph }
@@ -149,6 +150,17 @@ pub fn change_is_damage(paused: Sampler, at: Size, byte: u8, graph: Graph) -> Bo
   saved[at] = byte
   _ = Sampler.restore(saved, graph) catch e { return e == :damaged }
   false
+}
+
+// `run` claims `has_made` of each forest that it returns. From then on, it returns that forest
+// without asking for a number or changing anything, in a time that's the same for every graph.
+pub fn run_again(edit finished: Sampler, budget: Size, forest: Forest) -> Forest? {
+  proved require finished.has_made(forest)
+
+  claim succeeds and result == forest and identical(finished, old finished)
+  claim cost.steps() <= 10
+
+  finished.run(budget, limit => fail OutOfNumbers { limit })
 }
 
 // A sampler's history gains just the numbers that `below` returned, apart from one that it refuses.
