@@ -1,7 +1,7 @@
 # Notes
 
 ## Open questions about the spec
-- **Does "as soon as it can" let a request wait for a walk that's under way?** Here it does, until that walk is attached or its loops have erased all of it. Dropping the walk would favor some trees, which rule 3 forbids. The wait can be long, as the first walk of a large maze may take millions of steps.
+- **Is it acceptable that a few uses of the name `Forest` have to become `PlainForest`?** A forest can only be returned again in a fixed time if its copies share their memory, so `Forest` is a `Frozen`. Programs that read, compare, store or pass forests build unchanged. But Stet doesn't allow that name in a record pattern, a constant, an export's signature or a trait's line, or in a call such as `Forest.path(maze, 0, 1)`. Sharing only its lists would break `forest.edges == [0, 1]`, and lending the sampler's own forest would let a caller replace it, against rules 1, 2 and 14.
 
 ## Rules that must always hold
 1. Each connected piece gets one tree: every node is joined, there's no loop, and it has one fewer edge than it has nodes.
@@ -17,6 +17,7 @@
 11. If I make no request, a graph and a list of numbers give the same forest in every version, in the same steps.
 12. Once I've requested a node, no walk begins from any other until it's joined or I request another.
 13. A node that's joined stays joined, and every node of a finished sampler is joined.
+14. Once a sampler is finished, every call gives the same forest, and takes no step and no number.
 
 ## Other rules
 - Several edges may join the same two nodes, and each counts as a different edge. Two of them that are both required are a loop.
@@ -30,6 +31,7 @@
 - The settled edges are the required ones in ascending order, then the others as they were attached. The walk is the edges that are crossed and not yet erased or attached, in the order crossed.
 - A node is joined if its tree grows from it, or if settled edges lead from it to the node that its tree grows from. That's its piece's heaviest node, or the lowest of those that tie, and needn't be its root.
 - A requested node is joined by a walk from it, ahead of the nodes that are waiting for their turn, unless the walk that's under way joins it first. Then the usual order goes on. Nodes that required edges join count as one.
+- A request waits for the walk that's under way, until that's attached or its loops have erased all of it.
 - A new request replaces the one before it, but a request for a joined node changes nothing.
 - A node that isn't in the graph is never joined. A request for it is refused, and changes nothing.
 - Checking and requesting take no step and no number, and their time doesn't depend on the graph's size. Turning to a requested node or back isn't a step, and every node is still passed over in its turn.

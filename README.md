@@ -35,6 +35,7 @@ demo/main.stet draws a maze half made, with its walk marked, and then solves it.
 | `Graph.new(node_count, edges, roots = [])` | Checks a graph, or fails with a `Problem`. If required edges form a loop, it lists them. A piece's root is the one that you name, or else its lowest node. |
 | `Sampler.new(graph)` | Starts a sample. Any number of samplers can share a graph. |
 | `sampler.run(budget, below)` | Takes up to `budget` steps, and returns the `Forest`, or none if it paused. |
+| `sampler.is_done()` | Whether it's finished, so that `run` returns the forest with any budget. |
 | `sampler.progress()` | The counts of `steps`, `numbers_used` and `settled_edges`, and the `total_edges` that the forest will have. |
 | `sampler.settled(after = 0)` | The edges that are sure to be in the forest, leaving out the first `after`. The required ones come first, in ascending order, and then the others as they were attached. |
 | `sampler.walk()` | The edges that the present walk has crossed and that aren't yet erased or attached, in the order crossed. |
@@ -53,6 +54,8 @@ demo/main.stet draws a maze half made, with its walk marked, and then solves it.
 
 **A step** is one random move, one edge attached or one node passed over. The call that finishes also builds the forest, in time proportional to the graph's size. Giving up at a budget and starting again favors no tree.
 
+**A forest** never changes, so it's a `Frozen<PlainForest>`, and its copies share their memory. Read it as you would any record. Write `PlainForest` where Stet allows no `Frozen`: in a record pattern, a constant, an export's signature or a trait's line, or to name a method by its type.
+
 **Looking** takes no step and no number, and its time depends only on how much it returns. The settled edges only grow at their end, so a frame can draw just `sampler.settled(after: drawn)`.
 
 **Giving up because of what you see can favor some trees.** If you start again whenever the walk grows long, or too few edges are settled, the trees that you keep no longer have the right chances. To keep them right, finish every sample, or give up only at a number of steps that you chose beforehand.
@@ -64,6 +67,27 @@ demo/main.stet draws a maze half made, with its walk marked, and then solves it.
 **Speed.** A 1000 by 1000 grid takes about a second, and the chances of a 100-node piece from 0.02 to 5 seconds, as the weights grow (bench/main.stet). `max_nodes` doesn't limit the number of pieces or edges, and with huge weights, 100,000 edges add about 6 seconds. Sampling takes about 150 bytes for each node, even one with no edges, so limit a node count that comes from outside.
 
 Random walks are slow on some graphs, even if only one tree is possible. A chain or a ring of n nodes takes about n² steps, which is 3 minutes for 100,000 nodes. Heavy clusters joined by light edges take about as many steps as the ratio of their weights, so a chain of four nodes with weights 10^12, 1 and 10^12 takes hours. Requiring an edge that every tree needs saves that time, and changes no chance. Use a budget for a graph that isn't your own.
+
+## Running in every frame
+Ask `is_done()` to find out whether a sampler is finished. It's also fine to go on calling `run`. The sampler keeps its forest, and each later call returns it in a time that doesn't depend on the graph's size. One that's restored as finished builds the forest in its first call.
+
+```stet
+import random
+import you/spanning { Edge, Graph, Sampler }
+
+fn main() {
+  ring = Graph.new(10, List.filled_by(10, node => Edge { a: node, b: (node + 1) % 10 }))
+  var rng = random.new(7), sampler = Sampler.new(ring), frames = 0
+
+  while not sampler.is_done() {
+    _ = sampler.run(20, limit => rng.below(limit))
+    frames += 1  // A game would draw here.
+  }
+
+  tree = sampler.run(0, limit => rng.below(limit)) else panic("it's finished")
+  Console.print("{tree.edges.size} edges in {frames} frames")  // 9 edges in 3 frames
+}
+```
 
 ## Choosing which node is joined next
 Walks start from the nodes in ascending order. Between calls, you can request a node, and the next walk starts there. After that node is joined, the usual order goes on.
@@ -151,6 +175,7 @@ Keep the file's checksum if you copy this. `restore` only checks the sampler's o
 - `run` takes exactly `budget` steps, unless it finishes or fails first. It uses each of your numbers once and in order, apart from one that's out of range. It always ends and never panics, so long as that's true of `below`.
 - `run` and `sample` only fail if `below` fails or gives a number out of range.
 - Pausing never changes the result. With the same graph and numbers and no requests, every new sampler finishes with the same forest, and so does `sample`. With requests, that holds of samplers that get the same ones after the same steps.
+- Once `run` has returned a forest, every later call returns the same one, takes no step and no number, and changes nothing. Its work has a limit that's the same for every graph.
 - The settled edges only grow at their end, hold no edge twice, and finish as exactly the forest's. The walk has no loop, and no required or banned edge. The counts of steps and numbers go up by just those that are taken and accepted.
 
 **Proved about requests**

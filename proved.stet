@@ -4,13 +4,12 @@
 
 import cost
 import ./exits { leaves }
-import ./forest { Forest }
 import ./graphs { Graph }
 import ./sampler {
   BadNumber, Sampler, ask, first_move_is_from, pausing_changes_nothing, same_steps_agree,
 }
 import ./saves { checksum_shows_change }
-import ./spanning
+import ./spanning { Forest }
 
 // This holds the limit that `below` was given. A list can run out at any move, so a claim about
 // this limit is about every move's.

@@ -15,6 +15,8 @@ pub type Sampler {
   walker: Walker,
   steps: Count,
   numbers_used: Count,
+  // The forest, once a call has returned it.
+  forest: Frozen<Forest>?,
   // Where it was when it was made or restored, or last took a request.
   origin: ProofOnly<Stage>,
   // The number that each step since then was given, or none if it needed none.
@@ -24,6 +26,12 @@ pub type Sampler {
   // The state depends on the graph and the steps, and not on how calls divided them.
   claim is_possible(@graph.merged, @origin, @history)
     and @walker.stage() == replayed(@graph.merged, @origin, @history)
+  // The forest that it keeps is never out of date.
+  claim if @forest is some(kept) {
+    @leads_to(kept)
+      and @graph.is_spanned_by(kept)
+      and every number: Size { kept.edges.has(number) == @settled_edges().has(number) }
+  }
 
 // How far a sample has come. A step that failed isn't counted, and nor is its number.
 pub data Progress {
@@ -70,18 +78,19 @@ pub fn Sampler.new(graph: Graph) -> Sampler {
     walker,
     steps: 0,
     numbers_used: 0,
+    forest: none,
     origin: proof_only(walker.stage()),
     history: proof_only([]),
   }
 }
 
 // Takes up to `budget` steps. Returns the forest once it's finished, or none if the budget ends
-// first, and then the next call carries on from there.
+// first, and then the next call carries on from there. Later calls return the same forest at once.
 //
 // `below(limit)` has to return a number from 0 to `limit - 1`, each equally likely. A step calls it
 // at most once. If it fails, or its number is out of range, that step isn't taken, and the sampler
 // can still be resumed.
-pub fn Sampler.run<E>(edit self, budget: Size, below: fn(Int) -> Int fails E) -> Forest?
+pub fn Sampler.run<E>(edit self, budget: Size, below: fn(Int) -> Int fails E) -> Frozen<Forest>?
     fails E | BadNumber {
   claim identical(@graph, old @graph) and @origin == old @origin
   claim if succeeds { (result is not none) == @is_done() }
@@ -116,10 +125,16 @@ pub fn Sampler.run<E>(edit self, budget: Size, below: fn(Int) -> Int fails E) ->
       and if (old self).puts_first(node) { @puts_first(node) }
   }
 
-  @advance(budget, below)
-  if not @is_done() { return none }
-  proof finished_walks_join(self)
-  forest_of(@graph, @walker.chosen)
+  if @forest is none {
+    @advance(budget, below)
+    if not @is_done() { return none }
+    proof finished_walks_join(self)
+    built = forest_of(@graph, @walker.chosen)
+    prove every number: Size { built.edges.has(number) == @settled_edges().has(number) }
+    @forest = Frozen.of(built)
+  }
+
+  @forest
 }
 
 pub fn Sampler.is_done(self) -> Bool {
@@ -241,6 +256,7 @@ pub fn Sampler.restore(saved: [u8], graph: Graph) -> Sampler fails BadSave {
     walker,
     steps: save.steps,
     numbers_used: save.numbers_used,
+    forest: none,
     origin: proof_only(walker.stage()),
     history: proof_only([]),
   }

@@ -22,7 +22,11 @@ pub type BadNumber = sampler.BadNumber
 pub type UnknownNode = sampler.UnknownNode
 pub type BadSave = sampler.BadSave
 
-pub type Forest = forest.Forest
+// A forest never changes, so its copies share their memory.
+pub type Forest = Frozen<PlainForest>
+
+// What a Forest holds. Name this one where Stet allows no Frozen, as in a pattern or a constant.
+pub type PlainForest = forest.Forest
 pub type Place = forest.Place
 pub type Link = forest.Link
 pub type Route = forest.Route  // This is only for proofs.

@@ -154,7 +154,13 @@ internal spec fn Sampler.numbers(self) -> [Int] { numbers_in(@history) }
 // The total weight of the edges that leave the group that the walk is at.
 internal spec fn Sampler.limit(self) -> Int { @walker.stage().limit(@graph.merged) }
 
+// It has built this forest, and keeps it.
 internal spec fn Sampler.has_made(self, forest: Forest) -> Bool {
+  @forest is some(kept) and kept.value == forest and @leads_to(forest)
+}
+
+// Its walks are finished, and this is the forest of their edges.
+spec fn Sampler.leads_to(self, forest: Forest) -> Bool {
   @walker.at == @graph.merged.table.size()
     and @graph.is_joined_by(@walker.chosen)
     and forest == forest_of(@graph, @walker.chosen)

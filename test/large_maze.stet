@@ -84,6 +84,7 @@ fn request_all_the_time(graph: Graph) {
 }
 
 type Game { sampler: Sampler, maze: Forest? = none }
+data AskedForNumber {}
 
 // A game runs its sampler in every frame, and keeps what it returns.
 fn run_when_finished(graph: Graph) {
@@ -96,11 +97,13 @@ fn run_when_finished(graph: Graph) {
   for budget in [1000, 0] {
     for _ in 0..600 {
       start = Clock.monotonic()
-      game.maze = game.sampler.run(budget, _ => panic("it asked for a number"))
+      game.maze = game.sampler.run(budget, _ => fail AskedForNumber {})
       time += Clock.monotonic() - start
       if time > 1s { panic("running a finished sampler should take no time") }
-      if game.maze != first { panic("the maze changed") }
+      if game.maze?.edges != first.edges { panic("the maze's edges changed") }
     }
+
+    if game.maze != first { panic("the maze changed") }
   }
 
   Console.print("1200 runs of a finished sampler in {time}")

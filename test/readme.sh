@@ -1,5 +1,5 @@
 #!/bin/sh
-# Builds the README's examples of requesting and saving in a project of their own.
+# Builds the README's examples of frames, requesting and saving in a project of their own.
 set -eu
 package=$PWD
 work=$(mktemp -d)
@@ -13,11 +13,13 @@ use_example() {
   sed -n "/^## $1/,/^\`\`\`\$/p" "$package/README.md" | sed '1,/^```stet$/d; $d' > src/main.stet
 }
 
-# This one has to print what its comment says.
-use_example 'Choosing which node'
-stet needs --fix
-stet build src/main.stet --dev -o requesting
-test "$(./requesting)" = "$(sed -n 's|.*Console.print.*// ||p' src/main.stet)"
+# These have to print what their comments say.
+for heading in 'Running in every frame' 'Choosing which node'; do
+  use_example "$heading"
+  stet needs --fix
+  stet build src/main.stet --dev -o example
+  test "$(./example)" = "$(sed -n 's|.*Console.print.*// ||p' src/main.stet)"
+done
 
 # This one has to notice any change to its file, whether it has paused or finished.
 use_example 'Stopping in one run'

@@ -1,6 +1,6 @@
 import parallel
 import random
-import spanning { BadNumber, Edge, Forest, Graph, Sampler }
+import spanning { BadNumber, Edge, Forest, Graph, PlainForest, Sampler }
 import ./model { Small }
 
 fn seeded(graph: Graph, seed: Int) -> Forest {
@@ -126,10 +126,46 @@ test "a maze made one step at a time is the same maze, and so is a paused copy's
   expect other.run(1_000_000, limit => other_rng.below(limit)) == whole
 }
 
+test "a finished sampler gives the same forest again, whatever is requested" (
+  small: Small,
+  seed: Int,
+  budgets: List<Size>,
+) {
+  graph = small.graph() else return
+  var rng = random.new(seed), sampler = Sampler.new(graph)
+  while sampler.run(3, limit => rng.below(limit)) is none {}
+
+  saved = sampler.save()
+  if each(false, true) { sampler = Sampler.restore(saved, graph) }
+  for budget in budgets {
+    sampler.request(budget % small.node_count())
+    expect sampler.run(budget, _ => panic("asked for a number")) == seeded(graph, seed)
+    expect sampler.is_done() and sampler.save() == saved
+  }
+}
+
+const built_in: PlainForest = spanning.sample(Graph.new(2, [Edge { a: 0, b: 1 }]), _ => 0)
+
+test "a plain forest can be a constant or a pattern" {
+  PlainForest { edges, .. } = seeded(Graph.new(2, [Edge { a: 0, b: 1 }]), 1)
+  expect edges == [0] and built_in.edges == [0]
+}
+
 test "samplers that share a graph at the same time don't disturb each other" {
   graph = Graph.new(400, model.grid(20, 20))
   seeds = List.filled_by(32, seed => seed)
   expect parallel.map(seeds, seed => seeded(graph, seed)) == seeds.map(seed => seeded(graph, seed))
+}
+
+test "nor do copies of a finished sampler, which share its forest" {
+  var rng = random.new(1), sampler = Sampler.new(Graph.new(400, model.grid(20, 20)))
+  whole = sampler.run(1_000_000, limit => rng.below(limit)) else panic("it should have finished")
+  forests = parallel.map(List.filled_by(32, budget => budget), budget => {
+    var own = copy sampler
+    own.run(budget, _ => panic("asked for a number"))
+  })
+
+  expect forests.all(forest => forest == whole)
 }
 
 test "the budget ends a walk that would never arrive" {
