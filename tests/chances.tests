@@ -155,6 +155,12 @@ test "max_nodes can be raised" {
   expect chances.map(chance => "{chance}") == List<Text>.filled(100, "1")
 }
 
+test "the largest max_nodes is as good as no limit" {
+  max_nodes: Int = each(Int.max_value(), (1 << 56) + 1)
+  chances = spanning.edge_chances(Graph.new(4, model.ring_edges()), max_nodes)
+  expect chances.map(chance => "{chance}") == ["1", "6/7", "4/7", "4/7", "0"]
+}
+
 test "max_nodes holds for every piece, wherever it is in the graph" (small: Small) {
   graph = small.graph() else return
   pieces = model.piece_labels(small.node_count(), small.edges())

@@ -174,7 +174,7 @@ pub fn scattered_edges() -> List<Edge> {
 }
 
 // Runs on from the first of the numbers that the sampler hasn't used.
-pub fn run_on(edit sampler: Sampler, budget: Size, numbers: [Int]) -> Forest? {
+pub fn run_on(edit sampler: Sampler, budget: Int, numbers: [Int]) -> Forest? {
   var next = sampler.progress().numbers_used
   sampler.run(budget, _ => {
     next += 1

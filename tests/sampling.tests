@@ -168,6 +168,14 @@ test "nor do copies of a finished sampler, which share its forest" {
   expect forests.all(forest => forest == whole)
 }
 
+test "a huge budget is as good as no limit" {
+  budgets: List<Int> = each([Int.max_value()], [(1 << 56) + 1], [3, Int.max_value()])
+  var sampler = Sampler.new(Graph.new(4, model.ring_edges()))
+  forests = budgets.filter_map(budget => model.run_on(edit sampler, budget, [1, 0]))
+  expect forests.map(forest => forest.edges) == [[0, 1, 2]]
+  expect sampler.progress().steps == 7 and sampler.progress().numbers_used == 2
+}
+
 test "the budget ends a walk that would never arrive" {
   ends = [(0, 1), (2, 3), (1, 2), (1, 4)]
   var sampler = Sampler.new(Graph.new(5, ends.map(((a, b)) => Edge { a, b })))
