@@ -11,12 +11,15 @@ import ./sampler {
 import ./saves { checksum_shows_change }
 import ./spanning { Forest }
 
+// Every budget that a caller may give. It's not `run`'s own type, so that can't narrow these rules.
+pub type Budget = Int where it >= 0
+
 // This holds the limit that `below` was given. A list can run out at any move, so a claim about
 // this limit is about every move's.
 pub data OutOfNumbers { limit: Int }
 
 // Two samplers that are given the same numbers make the same forest, whatever their budgets are.
-pub fn budgets_agree(graph: Graph, numbers: [Int], budgets: [Size], others: [Size]) -> Bool {
+pub fn budgets_agree(graph: Graph, numbers: [Int], budgets: [Budget], others: [Budget]) -> Bool {
   claim if succeeds { result }
 
   var one = Sampler.new(graph), other = Sampler.new(graph)
@@ -26,7 +29,7 @@ pub fn budgets_agree(graph: Graph, numbers: [Int], budgets: [Size], others: [Siz
   first == second
 }
 
-fn run_in_stages(edit paused: Sampler, budgets: [Size], numbers: [Int]) -> Forest? {
+fn run_in_stages(edit paused: Sampler, budgets: [Budget], numbers: [Int]) -> Forest? {
   proved require paused.numbers() == []
 
   claim identical(paused.graph, old paused.graph)
@@ -45,7 +48,7 @@ fn run_in_stages(edit paused: Sampler, budgets: [Size], numbers: [Int]) -> Fores
 }
 
 // A sampler that's saved and restored at every pause makes the same forest as one that never is.
-pub fn restoring_agrees(graph: Graph, numbers: [Int], budgets: [Size], others: [Size]) -> Bool {
+pub fn restoring_agrees(graph: Graph, numbers: [Int], budgets: [Budget], others: [Budget]) -> Bool {
   claim if succeeds { result }
 
   var one = Sampler.new(graph), other = Sampler.new(graph)
@@ -55,7 +58,7 @@ pub fn restoring_agrees(graph: Graph, numbers: [Int], budgets: [Size], others: [
   first == second
 }
 
-fn run_from_saves(edit paused: Sampler, budgets: [Size], numbers: [Int]) -> Forest?
+fn run_from_saves(edit paused: Sampler, budgets: [Budget], numbers: [Int]) -> Forest?
     fails OutOfNumbers | BadNumber {
   proved require paused.numbers() == []
 
@@ -84,8 +87,8 @@ pub fn stages_agree(
   edit one: Sampler,
   edit other: Sampler,
   numbers: [Int],
-  budgets: [Size],
-  others: [Size],
+  budgets: [Budget],
+  others: [Budget],
 ) {
   proved require identical(one.graph, other.graph) and one.stage() == other.stage()
 
@@ -153,7 +156,7 @@ pub fn change_is_damage(paused: Sampler, at: Size, byte: u8, graph: Graph) -> Bo
 
 // `run` claims `has_made` of each forest that it returns. From then on, it returns that forest
 // without asking for a number or changing anything, in a time that's the same for every graph.
-pub fn run_again(edit finished: Sampler, budget: Size, forest: Forest) -> Forest? {
+pub fn run_again(edit finished: Sampler, budget: Budget, forest: Forest) -> Forest? {
   proved require finished.has_made(forest)
 
   claim succeeds and result == forest and identical(finished, old finished)
@@ -163,7 +166,7 @@ pub fn run_again(edit finished: Sampler, budget: Size, forest: Forest) -> Forest
 }
 
 // A sampler's history gains just the numbers that `below` returned, apart from one that it refuses.
-fn run_on(edit paused: Sampler, budget: Size, numbers: [Int], edit used: Size) -> Forest?
+fn run_on(edit paused: Sampler, budget: Budget, numbers: [Int], edit used: Size) -> Forest?
     fails OutOfNumbers | BadNumber {
   proved require used <= numbers.size
 

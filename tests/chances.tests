@@ -1,6 +1,6 @@
 import big { Integer, Nat }
 import spanning { Chance, Edge, Graph, PieceTooLarge }
-import ./model { Bits, Small }
+import ./model { Bits, Limit, Small }
 
 fn shown(graph: Graph) -> List<Text> { spanning.edge_chances(graph).map(chance => "{chance}") }
 
@@ -171,6 +171,16 @@ test "max_nodes holds for every piece, wherever it is in the graph" (small: Smal
   expect spanning.edge_chances(graph, max_nodes: largest - 1) fails PieceTooLarge {
     nodes: largest,
     max_nodes: largest - 1,
+  }
+}
+
+test "a max_nodes of any size only decides whether the chances are given" (limit: Limit) {
+  mixed = Graph.new(model.mixed_node_count, model.mixed_edges())
+  max_nodes = limit.value()
+  if max_nodes >= 4 {
+    expect spanning.edge_chances(mixed, max_nodes) == spanning.edge_chances(mixed)
+  } else {
+    expect spanning.edge_chances(mixed, max_nodes) fails PieceTooLarge { nodes: 4, max_nodes }
   }
 }
 

@@ -86,6 +86,11 @@ pub fn grid(width: Size, height: Size) -> List<Edge> {
   edges
 }
 
+// A budget or a `max_nodes` of any magnitude, from 0 to the largest Int.
+pub data Limit { bits: u64, shift: u8 }
+
+pub fn Limit.value(self) -> Int { Int(~@bits >> (1 + @shift % 63)) }
+
 // Ten weights of this many bits still add up to an Int.
 pub type Bits = Int where 0 <= it <= 58
 

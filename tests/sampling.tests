@@ -1,7 +1,7 @@
 import parallel
 import random
 import spanning { BadNumber, Edge, Forest, Graph, PlainForest, Sampler }
-import ./model { Small }
+import ./model { Limit, Small }
 
 fn seeded(graph: Graph, seed: Int) -> Forest {
   var rng = random.new(seed)
@@ -129,7 +129,7 @@ test "a maze made one step at a time is the same maze, and so is a paused copy's
 test "a finished sampler gives the same forest again, whatever is requested" (
   small: Small,
   seed: Int,
-  budgets: List<Size>,
+  limits: List<Limit>,
 ) {
   graph = small.graph() else return
   var rng = random.new(seed), sampler = Sampler.new(graph)
@@ -137,7 +137,7 @@ test "a finished sampler gives the same forest again, whatever is requested" (
 
   saved = sampler.save()
   if each(false, true) { sampler = Sampler.restore(saved, graph) }
-  for budget in budgets {
+  for budget in limits.map(limit => limit.value()) {
     sampler.request(budget % small.node_count())
     expect sampler.run(budget, _ => panic("asked for a number")) == seeded(graph, seed)
     expect sampler.is_done() and sampler.save() == saved
@@ -174,6 +174,24 @@ test "a huge budget is as good as no limit" {
   forests = budgets.filter_map(budget => model.run_on(edit sampler, budget, [1, 0]))
   expect forests.map(forest => forest.edges) == [[0, 1, 2]]
   expect sampler.progress().steps == 7 and sampler.progress().numbers_used == 2
+}
+
+test "a budget of any size takes that many steps, or all that are left" (
+  small: Small,
+  seed: Int,
+  limits: List<Limit>,
+) {
+  graph = small.graph() else return
+  var whole_rng = random.new(seed), whole = Sampler.new(graph)
+  while whole.run(1, limit => whole_rng.below(limit)) is none {}
+
+  var rng = random.new(seed), sampler = Sampler.new(graph), left: Int = whole.progress().steps
+  for budget in limits.map(limit => limit.value()) {
+    result = sampler.run(budget, limit => rng.below(limit))
+    left -= min(budget, left)
+    expect sampler.progress().steps == whole.progress().steps - left
+    expect result == if left == 0 { seeded(graph, seed) } else { none }
+  }
 }
 
 test "the budget ends a walk that would never arrive" {
