@@ -18,6 +18,7 @@
 12. Once I've requested a node, no walk begins from any other until it's joined or I request another.
 13. A node that's joined stays joined, and every node of a finished sampler is joined.
 14. Once a sampler is finished, every call gives the same forest, and takes no step and no number.
+15. No budget from 0 to 2^63 - 1 crashes a call.
 
 ## Other rules
 - Several edges may join the same two nodes, and each counts as a different edge. Two of them that are both required are a loop.

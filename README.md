@@ -48,6 +48,8 @@ demo/main.stet draws a maze half made, with its walk marked, and then solves it.
 | `forest.path(from, to)`, `.has_edge(number)`, `.is_tree()` | The edges between two nodes, whether an edge is used, and whether there's just one tree. |
 | `spanning.edge_chances(graph, max_nodes = 100)` | Each edge's chance as an exact fraction, with `to_float()`. It fails if a piece has more than `max_nodes` nodes. |
 
+For no limit, give `Int.max_value()` as the `budget` or as `max_nodes`.
+
 **Random numbers** come from you. `below(limit)` has to return a number from 0 to `limit - 1`, each equally likely. If it fails, or gives a number out of range, `run` fails and the sampler can still be resumed.
 
 **Weights** are whole numbers of at least 1, so scale fractions up. Those of the optional edges that leave a node have to add up to less than 2^63, and nodes that required edges join count as one. A graph can have up to 2^30 nodes and 2^30 edges.
@@ -172,7 +174,7 @@ Keep the file's checksum if you copy this. `restore` only checks the sampler's o
 
 **Proved about sampling and pausing**
 - A sampler takes just the steps of Wilson's algorithm, as proofs/wilson.stet writes them. Each move asks for a number below the total weight of the ways out, and each way is picked by as many numbers as its weight. Each loop is erased, and the forest is the required edges plus what the walks left.
-- `run` takes exactly `budget` steps, unless it finishes or fails first. It uses each of your numbers once and in order, apart from one that's out of range. It always ends and never panics, so long as that's true of `below`.
+- `run` takes exactly `budget` steps, unless it finishes or fails first. It uses each of your numbers once and in order, apart from one that's out of range. With any budget from 0 to 2^63 - 1, it always ends and never panics, so long as that's true of `below`.
 - `run` and `sample` only fail if `below` fails or gives a number out of range.
 - Pausing never changes the result. With the same graph and numbers and no requests, every new sampler finishes with the same forest, and so does `sample`. With requests, that holds of samplers that get the same ones after the same steps.
 - Once `run` has returned a forest, every later call returns the same one, takes no step and no number, and changes nothing. Its work has a limit that's the same for every graph.
@@ -194,7 +196,7 @@ Keep the file's checksum if you copy this. `restore` only checks the sampler's o
 **Checked on every call**
 - `run` fails if a number is out of range.
 - `restore` refuses a save whose edges don't make trees and a loop-free walk, or whose request is for a node that's joined or isn't there.
-- Your call panics if `budget`, `max_nodes` or `node_count` isn't from 0 to 2^56, if `after` is negative, or if `path` is given a node that isn't in the forest. So don't use `Int.max_value()` for "no limit".
+- Your call panics if `budget`, `max_nodes` or `after` is negative, if `node_count` isn't from 0 to 2^56, or if `path` is given a node that isn't in the forest.
 - `edge_chances` would panic if one of its divisions weren't exact, or a chance came out below 0 or above 1.
 
 **Only tested**
@@ -208,5 +210,5 @@ Keep the file's checksum if you copy this. `restore` only checks the sampler's o
 - A save is restored on a graph that's built afresh, with any roots, and is refused on another graph. Graphs are told apart by a SHA-256 hash of their node count and edges.
 - The saving example refuses its file if any one byte is changed, removed or added, or if it's cut short, and leaves the file as it was (test/readme.sh).
 - The wording of each refusal's message.
-- The edge chances are exact. That's tested against the list of all the trees, with weights right up to the limit, and against Cayley's formula at 100 nodes. `to_float` gives the nearest float, and `max_nodes` holds for every piece.
+- The edge chances are exact. That's tested against the list of all the trees, with weights right up to the limit, and against Cayley's formula at 100 nodes. `to_float` gives the nearest float, and `max_nodes` holds for every piece, and can be anything from 0 to 2^63 - 1.
 - Each tree grows from its piece's heaviest node, and the choice of roots doesn't change the edges.

@@ -7,6 +7,7 @@
 
 import big { Integer, Nat }
 import ./graphs { Graph }
+import ./saves { Count }
 
 // A fraction from 0 to 1, in lowest terms.
 pub type Chance { pub readonly numerator: Nat, pub readonly denominator: Nat }
@@ -45,7 +46,7 @@ pub PieceTooLarge is Shown {
 data Piece { group_count: Size = 0, wires: List<Wire> = [] }
 data Wire { edge: Size, a: Size, b: Size, weight: Int }
 
-internal fn of_edges(graph: Graph, max_nodes: Size) -> List<Chance> fails PieceTooLarge {
+internal fn of_edges(graph: Graph, max_nodes: Count) -> List<Chance> fails PieceTooLarge {
   pieces = split(graph)
   for piece in pieces {
     if piece.group_count > max_nodes { fail PieceTooLarge { nodes: piece.group_count, max_nodes } }

@@ -90,7 +90,7 @@ pub fn Sampler.new(graph: Graph) -> Sampler {
 // `below(limit)` has to return a number from 0 to `limit - 1`, each equally likely. A step calls it
 // at most once. If it fails, or its number is out of range, that step isn't taken, and the sampler
 // can still be resumed.
-pub fn Sampler.run<E>(edit self, budget: Size, below: fn(Int) -> Int fails E) -> Frozen<Forest>?
+pub fn Sampler.run<E>(edit self, budget: Count, below: fn(Int) -> Int fails E) -> Frozen<Forest>?
     fails E | BadNumber {
   claim identical(@graph, old @graph) and @origin == old @origin
   claim if succeeds { (result is not none) == @is_done() }
@@ -262,7 +262,7 @@ pub fn Sampler.restore(saved: [u8], graph: Graph) -> Sampler fails BadSave {
   }
 }
 
-fn Sampler.advance<E>(edit self, budget: Size, below: fn(Int) -> Int fails E) {
+fn Sampler.advance<E>(edit self, budget: Count, below: fn(Int) -> Int fails E) {
   claim identical(@graph, old @graph) and @origin == old @origin
   claim fails == ask failed _
   claim (old @history).is_prefix_of(@history) and @history.size <= (old @history).size + budget
@@ -275,7 +275,7 @@ fn Sampler.advance<E>(edit self, budget: Size, below: fn(Int) -> Int fails E) {
     == min(old @numbers_used + ask.calls.filter_map(call => call.result).size, Int.max_value())
 
   plain_before = @walker.plain_steps()
-  var taken: Size = 0
+  var taken: Count = 0
   while taken < budget and not @is_done() {
     // Each step is counted, adds to the history and keeps the request.
     invariant taken <= budget and @steps == old @steps and @numbers_used == old @numbers_used
@@ -324,7 +324,7 @@ fn Sampler.step<E>(edit self, below: fn(Int) -> Int fails E) {
 //
 // Real steps would take centuries to reach the largest Int, but a forged save can start there, and
 // has to go on. Refusing large counts instead would let a sampler write a save that's refused.
-fn Sampler.count(edit self, taken: Size, plain_before: Size) {
+fn Sampler.count(edit self, taken: Count, plain_before: Size) {
   moves = taken - (@walker.plain_steps() - plain_before)
   @steps = @steps.saturating_add(taken)
   @numbers_used = @numbers_used.saturating_add(moves)

@@ -60,6 +60,6 @@ pub fn sample<E>(graph: Graph, below: fn(Int) -> Int fails E) -> Forest fails E 
 //
 // The time grows faster than the cube of a piece's size, so it fails if a piece has more than
 // `max_nodes` nodes. Nodes that required edges join count as one.
-pub fn edge_chances(graph: Graph, max_nodes: Size = 100) -> List<Chance> fails PieceTooLarge {
+pub fn edge_chances(graph: Graph, max_nodes: Count = 100) -> List<Chance> fails PieceTooLarge {
   chances.of_edges(graph, max_nodes)
 }
