@@ -1,0 +1,40 @@
+// Measures the mazes that README.md warns of, and checks that it gives the true figures.
+
+import io
+import random
+import spanning { Edge, Graph, Sampler }
+
+fn main() {
+  expect_steps(grid(100, 100), 96_662)
+  expect_steps(grid(100, 100, heavy: 100), 153_380)
+  expect_steps(grid(100, 100, heavy: 10_000), 5_138_610)
+}
+
+fn expect_steps(graph: Graph, expected: Int) {
+  taken = steps(graph, 1)
+  if taken != expected { panic("it took {taken} steps, and not {expected}") }
+  expect_in_readme("| {expected.with_commas()} |")
+}
+
+fn expect_in_readme(words: Str) {
+  if not io.read("README.md").contains(words) { panic("README.md doesn't say: {words}") }
+}
+
+fn steps(graph: Graph, seed: Int) -> Int {
+  var rng = random.new(seed), sampler = Sampler.new(graph)
+  _ = sampler.run(Int.max_value(), limit => rng.below(limit))
+  sampler.progress().steps
+}
+
+// Edges 0, `gap`, 2 * `gap` and so on have the weight `heavy`.
+fn grid(rows: Size, columns: Size, heavy: Int = 1, gap: Size = 101) -> Graph {
+  var edges = List<Edge>()
+  for node in 0..rows * columns {
+    if node % columns > 0 { edges.push(Edge { a: node - 1, b: node }) }
+    if node >= columns { edges.push(Edge { a: node - columns, b: node }) }
+  }
+
+  for number in 0..edges.size by gap { edges[number].weight = heavy }
+
+  Graph.new(rows * columns, edges)
+}
