@@ -8,6 +8,27 @@ fn main() {
   expect_steps(grid(100, 100), 96_662)
   expect_steps(grid(100, 100, heavy: 100), 153_380)
   expect_steps(grid(100, 100, heavy: 10_000), 5_138_610)
+  expect_cost_of_heavy_doors()
+}
+
+// A door of weight 100 adds too little to measure, and may save more by moving the heaviest node.
+fn expect_cost_of_heavy_doors() {
+  (least, most) = (2, 10)
+  for side in [20, 40] {
+    plain = mean_steps(grid(side, side))
+    for gap in [31, 101, 301] {
+      for heavy in [1000, 4000] {
+        graph = grid(side, side, heavy, gap)
+        added = mean_steps(graph) - plain
+        weight = heavy * graph.edges().size.ceil_div(gap)
+        if not least * weight <= added <= most * weight {
+          panic("in a maze {side} wide, doors of total weight {weight} added {added} steps")
+        }
+      }
+    }
+  }
+
+  expect_in_readme("adds {least} to {most} times its weight")
 }
 
 fn expect_steps(graph: Graph, expected: Int) {
@@ -19,6 +40,8 @@ fn expect_steps(graph: Graph, expected: Int) {
 fn expect_in_readme(words: Str) {
   if not io.read("README.md").contains(words) { panic("README.md doesn't say: {words}") }
 }
+
+fn mean_steps(graph: Graph) -> Int { List.filled_by(40, seed => steps(graph, seed)).sum() / 40 }
 
 fn steps(graph: Graph, seed: Int) -> Int {
   var rng = random.new(seed), sampler = Sampler.new(graph)
