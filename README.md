@@ -68,7 +68,24 @@ For no limit, give `Int.max_value()` as the `budget` or as `max_nodes`.
 
 **Speed.** A 1000 by 1000 grid takes about a second, and the chances of a 100-node piece from 0.02 to 5 seconds, as the weights grow (bench/main.stet). `max_nodes` doesn't limit the number of pieces or edges, and with huge weights, 100,000 edges add about 6 seconds. Sampling takes about 150 bytes for each node, even one with no edges, so limit a node count that comes from outside.
 
-Random walks are slow on some graphs, even if only one tree is possible. A chain or a ring of n nodes takes about n² steps, which is 3 minutes for 100,000 nodes. Heavy clusters joined by light edges take about as many steps as the ratio of their weights, so a chain of four nodes with weights 10^12, 1 and 10^12 takes hours. Requiring an edge that every tree needs saves that time, and changes no chance. Use a budget for a graph that isn't your own.
+## Graphs that are slow
+Random walks are slow on some graphs, even if only one tree is possible, so use a budget for a graph that isn't your own. A chain or a ring of n nodes takes about n² steps, which is 3 minutes for 100,000 nodes. Requiring an edge that every tree needs saves that time, and changes no chance.
+
+The tables below are for `random.new(1)`, and for grids whose nodes are numbered row by row, each listing its edge to the left and then its edge upward. Another seed can take several times as many steps, or as few.
+
+**Heavy edges are paid for again and again.** Whenever a walk meets an edge that's far heavier than those around it, and isn't yet in the tree, it goes back and forth for about as many steps as the ratio of their weights. That happens at every such edge, and each time that a walk comes back to it. In a square maze whose other weights are 1, each very heavy door adds 2 to 10 times its weight in steps on average, and more in a large maze than in a small one. Even a chain of four nodes with weights 10^12, 1 and 10^12 takes hours.
+
+| Grid | Weight of one door in 101 | Steps | Time |
+|-|-:|-:|-:|
+| 100 by 100, with 197 such doors | 1 | 96,662 | 2 ms |
+| | 100 | 153,380 | 3 ms |
+| | 10,000 | 5,138,610 | 50 ms |
+| | 1,000,000 | 1,255,172,172 | 12 s |
+| 1000 by 1000, with 19,783 | 100 | 30,620,556 | 0.6 s |
+| | 10,000 | 1,088,296,350 | 10 s |
+
+- **For a door that's nearly always open, use a modest weight, such as 100.** Among doors of weight 1, a lone one of weight w is open about w times in w + 1, so 100 already gives 99%.
+- **For a door that's always open, use `rule: :required`,** which costs no steps. Required doors mustn't form a loop.
 
 ## Running in every frame
 Ask `is_done()` to find out whether a sampler is finished. It's also fine to go on calling `run`. The sampler keeps its forest, and each later call returns it in a time that doesn't depend on the graph's size. One that's restored as finished builds the forest in its first call.
@@ -209,6 +226,7 @@ Keep the file's checksum if you copy this. `restore` only checks the sampler's o
 - A save keeps to its size, and the same steps and requests give the same bytes. One that's cut short or has extra bytes is refused as damaged. Saves from the first version are still read, and a sampler with no requests still writes the same bytes.
 - A save is restored on a graph that's built afresh, with any roots, and is refused on another graph. Graphs are told apart by a SHA-256 hash of their node count and edges.
 - The saving example refuses its file if any one byte is changed, removed or added, or if it's cut short, and leaves the file as it was (test/readme.sh).
+- The rules of thumb for slow graphs, on small grids, and the tables' counts that are below 100 million (test/slow_mazes.stet). The larger counts and the times were measured by hand.
 - The wording of each refusal's message.
 - The edge chances are exact. That's tested against the list of all the trees, with weights right up to the limit, and against Cayley's formula at 100 nodes. `to_float` gives the nearest float, and `max_nodes` holds for every piece, and can be anything from 0 to 2^63 - 1.
 - Each tree grows from its piece's heaviest node, and the choice of roots doesn't change the edges.

@@ -8,6 +8,7 @@ fn main() {
   expect_steps(grid(100, 100), 96_662)
   expect_steps(grid(100, 100, heavy: 100), 153_380)
   expect_steps(grid(100, 100, heavy: 10_000), 5_138_610)
+  expect_steps(grid(1000, 1000, heavy: 100), 30_620_556)
   expect_cost_of_heavy_doors()
 }
 
