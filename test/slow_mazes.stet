@@ -10,6 +10,9 @@ fn main() {
   expect_steps(grid(100, 100, heavy: 10_000), 5_138_610)
   expect_steps(grid(1000, 1000, heavy: 100), 30_620_556)
   expect_cost_of_heavy_doors()
+
+  expect_steps(grid(316, 316), 1_486_262)
+  expect_steps(grid(10, 10_000), 68_848_380)
 }
 
 // A door of weight 100 adds too little to measure, and may save more by moving the heaviest node.
