@@ -13,6 +13,7 @@ fn main() {
 
   expect_steps(grid(316, 316), 1_486_262)
   expect_steps(grid(10, 10_000), 68_848_380)
+  expect_cost_of_length()
 }
 
 // A door of weight 100 adds too little to measure, and may save more by moving the heaviest node.
@@ -33,6 +34,23 @@ fn expect_cost_of_heavy_doors() {
   }
 
   expect_in_readme("adds {least} to {most} times its weight")
+}
+
+fn expect_cost_of_length() {
+  factor = 2
+  for length in [200, 600] {
+    expected = factor * length * length
+    for width in [2, 3, 10] {
+      for graph in [grid(width, length), grid(length, width)] {
+        taken = mean_steps(graph)
+        if not expected / 2 <= taken <= expected * 3 / 2 {
+          panic("a maze of {length} by {width} took {taken} steps")
+        }
+      }
+    }
+  }
+
+  expect_in_readme("about {factor}n² steps")
 }
 
 fn expect_steps(graph: Graph, expected: Int) {
