@@ -66,12 +66,12 @@ For no limit, give `Int.max_value()` as the `budget` or as `max_nodes`.
 
 **A stranger's save** is safe to restore: it's either refused, or leads to a forest that keeps every rule. But a forger can choose which forest, and what the counts say.
 
-**Speed.** A 1000 by 1000 grid takes about a second, and the chances of a 100-node piece from 0.02 to 5 seconds, as the weights grow (bench/main.stet). `max_nodes` doesn't limit the number of pieces or edges, and with huge weights, 100,000 edges add about 6 seconds. Sampling takes about 150 bytes for each node, even one with no edges, so limit a node count that comes from outside.
+**Speed.** A 1000 by 1000 grid takes about a second, but heavy edges or a long, narrow shape can take far longer (see below). The chances of a 100-node piece take from 0.02 to 5 seconds, as the weights grow (bench/main.stet). `max_nodes` doesn't limit the number of pieces or edges, and with huge weights, 100,000 edges add about 6 seconds. Sampling takes about 150 bytes for each node, even one with no edges, so limit a node count that comes from outside.
 
 ## Graphs that are slow
 Random walks are slow on some graphs, even if only one tree is possible, so use a budget for a graph that isn't your own. A chain or a ring of n nodes takes about n² steps, which is 3 minutes for 100,000 nodes. Requiring an edge that every tree needs saves that time, and changes no chance.
 
-The tables below are for `random.new(1)`, and for grids whose nodes are numbered row by row, each listing its edge to the left and then its edge upward. Another seed can take several times as many steps, or as few.
+The tables below are for `random.new(1)`, and for grids whose nodes are numbered row by row, each listing its edge to the left and then its edge upward. Another seed can take several times more steps, or fewer.
 
 **Heavy edges are paid for again and again.** Whenever a walk meets an edge that's far heavier than those around it, and isn't yet in the tree, it goes back and forth for about as many steps as the ratio of their weights. That happens at every such edge, and each time that a walk comes back to it. In a square maze whose other weights are 1, each very heavy door adds 2 to 10 times its weight in steps on average, and more in a large maze than in a small one. Even a chain of four nodes with weights 10^12, 1 and 10^12 takes hours.
 
@@ -85,7 +85,18 @@ The tables below are for `random.new(1)`, and for grids whose nodes are numbered
 | | 10,000 | 1,088,296,350 | 10 s |
 
 - **For a door that's nearly always open, use a modest weight, such as 100.** Among doors of weight 1, a lone one of weight w is open about w times in w + 1, so 100 already gives 99%.
-- **For a door that's always open, use `rule: :required`,** which costs no steps. Required doors mustn't form a loop.
+- **For a door that's always open, use `rule: :required`.** Its two cells then count as one, so no walk lingers there. Required doors mustn't form a loop.
+
+**Long, narrow mazes are far slower than square ones with as many cells.** One that's n cells long takes about 2n² steps on average, however narrow it is, since walks have to wander along its length to find the tree.
+
+| Rows by columns | Cells | Steps | Time |
+|-|-:|-:|-:|
+| 316 by 316 | 99,856 | 1,486,262 | 30 ms |
+| 10 by 10,000 | 100,000 | 68,848,380 | 1.5 s |
+| 1000 by 1000 | 1,000,000 | 33,889,602 | 1 s |
+| 10 by 100,000 | 1,000,000 | 17,004,890,608 | 5 minutes |
+
+For a long level, sample short sections as separate graphs, and open one door between each and the next yourself. That rules out the mazes that cross those borders more than once.
 
 ## Running in every frame
 Ask `is_done()` to find out whether a sampler is finished. It's also fine to go on calling `run`. The sampler keeps its forest, and each later call returns it in a time that doesn't depend on the graph's size. One that's restored as finished builds the forest in its first call.

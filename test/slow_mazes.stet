@@ -13,6 +13,7 @@ fn main() {
 
   expect_steps(grid(316, 316), 1_486_262)
   expect_steps(grid(10, 10_000), 68_848_380)
+  expect_steps(grid(1000, 1000), 33_889_602)
   expect_cost_of_length()
 }
 
