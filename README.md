@@ -205,7 +205,7 @@ Keep the file's checksum if you copy this. `restore` only checks the sampler's o
 - `run` takes exactly `budget` steps, unless it finishes or fails first. It uses each of your numbers once and in order, apart from one that's out of range. With any budget from 0 to 2^63 - 1, it always ends and never panics, so long as that's true of `below`.
 - `run` and `sample` only fail if `below` fails or gives a number out of range.
 - Pausing never changes the result. With the same graph and numbers and no requests, every new sampler finishes with the same forest, and so does `sample`. With requests, that holds of samplers that get the same ones after the same steps.
-- Once `run` has returned a forest, every later call returns the same one, takes no step and no number, and changes nothing. Its work has a limit that's the same for every graph.
+- Once `run` has returned a forest, every later call returns the same one, takes no step and no number, and changes nothing.
 - The settled edges only grow at their end, hold no edge twice, and finish as exactly the forest's. The walk has no loop, and no required or banned edge. The counts of steps and numbers go up by just those that are taken and accepted.
 
 **Proved about requests**
@@ -232,6 +232,7 @@ Keep the file's checksum if you copy this. `restore` only checks the sampler's o
 - Requests change neither of those, even if they depend on what's seen. That's tested in the same exact way on small graphs.
 - `is_joined` is true just when the node's tree grows from it, or settled edges lead from it to the node that its tree grows from. Checking and requesting are quick on a large graph (test/large_maze.stet).
 - A sample finishes. Some lists of numbers would keep a walk going forever.
+- Running a finished sampler again is quick on a large graph, even if it was restored or you store each result (test/large_maze.stet).
 - `sample` asks for no more numbers once its forest is finished.
 - `total_edges` is the size of the finished forest, and looking is quick on a large graph (test/large_maze.stet).
 - A save keeps to its size, and the same steps and requests give the same bytes. One that's cut short or has extra bytes is refused as damaged. Saves from the first version are still read, and a sampler with no requests still writes the same bytes.

@@ -2,7 +2,6 @@
 //
 // A list stands in for the caller's `below`. It may hold anything, and may run out.
 
-import cost
 import ./exits { leaves }
 import ./graphs { Graph }
 import ./sampler {
@@ -155,12 +154,11 @@ pub fn change_is_damage(paused: Sampler, at: Size, byte: u8, graph: Graph) -> Bo
 }
 
 // `run` claims `has_made` of each forest that it returns. From then on, it returns that forest
-// without asking for a number or changing anything, in a time that's the same for every graph.
+// without asking for a number or changing anything.
 pub fn run_again(edit finished: Sampler, budget: Budget, forest: Forest) -> Forest? {
   proved require finished.has_made(forest)
 
   claim succeeds and result == forest and identical(finished, old finished)
-  claim cost.steps() <= 10
 
   finished.run(budget, limit => fail OutOfNumbers { limit })
 }

@@ -86,14 +86,21 @@ fn request_all_the_time(graph: Graph) {
 type Game { sampler: Sampler, maze: Forest? = none }
 data AskedForNumber {}
 
-// A game runs its sampler in every frame, and keeps what it returns.
 fn run_when_finished(graph: Graph) {
-  var rng = random.new(1), game = Game { sampler: Sampler.new(graph) }, time = 0s
-  first = game.sampler.run(1 << 56, limit => rng.below(limit)) else panic("it should have finished")
+  var rng = random.new(1), sampler = Sampler.new(graph)
+  first = sampler.run(1 << 56, limit => rng.below(limit)) else panic("it should have finished")
   if first.edges.size != 999_999 { panic("the maze has {first.edges.size} edges") }
-  progress = game.sampler.progress()
-  saved = game.sampler.save()
+  expect_quick_frames(sampler, first)
 
+  var restored = Sampler.restore(sampler.save(), graph)
+  restored.request(0)
+  _ = restored.run(0, _ => fail AskedForNumber {})
+  expect_quick_frames(restored, first)
+}
+
+// A game runs its sampler in every frame, and keeps what it returns.
+fn expect_quick_frames(sampler: Sampler, first: Forest) {
+  var game = Game { sampler }, time = 0s
   for budget in [1000, 0] {
     for _ in 0..600 {
       start = Clock.monotonic()
@@ -107,8 +114,8 @@ fn run_when_finished(graph: Graph) {
   }
 
   Console.print("1200 runs of a finished sampler in {time}")
-  if game.sampler.progress() != progress { panic("the counts changed") }
-  if game.sampler.save() != saved { panic("the save changed") }
+  if game.sampler.progress() != sampler.progress() { panic("the counts changed") }
+  if game.sampler.save() != sampler.save() { panic("the save changed") }
 }
 
 fn doors() -> List<Edge> {
