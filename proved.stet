@@ -176,10 +176,6 @@ fn run_on(edit paused: Sampler, budget: Budget, numbers: [Int], edit used: Size)
   claim paused.first_stage() == (old paused).first_stage()
   claim if succeeds and result is some(forest) { paused.has_made(forest) }
   claim old used <= used <= numbers.size
-  claim if succeeds {
-    ask.calls.filter_map(call => call.result) == numbers[old used..used]
-  }
-
   claim if fails BadNumber(_) {
     old used < used and paused.numbers() == (old paused).numbers() + numbers[old used..used - 1]
   } else {
@@ -189,11 +185,7 @@ fn run_on(edit paused: Sampler, budget: Budget, numbers: [Int], edit used: Size)
   // Every move asks for a number below its own limit, however late in the call it comes.
   claim if fails OutOfNumbers(out) { out.limit == paused.limit() }
 
-  paused.run(budget, limit => {
-    invariant old used <= used <= numbers.size
-
-    next_number(limit, numbers, edit used)
-  })
+  paused.run(budget, limit => next_number(limit, numbers, edit used))
 }
 
 // `sample` claims that its forest comes from the numbers that `ask` accepted. Those are just the

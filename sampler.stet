@@ -125,9 +125,9 @@ pub fn Sampler.run<E>(edit self, budget: Count, below: fn(Int) -> Int fails E) -
       and if (old self).puts_first(node) { @puts_first(node) }
   }
 
+  @advance(budget, below)
+  if not @is_done() { return none }
   if @forest is none {
-    @advance(budget, below)
-    if not @is_done() { return none }
     proof finished_walks_join(self)
     built = forest_of(@graph, @walker.chosen)
     prove every number: Size { built.edges.has(number) == @settled_edges().has(number) }
