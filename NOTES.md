@@ -1,7 +1,7 @@
 # Notes
 
 ## Open questions about the spec
-- **Is it acceptable that a few uses of the name `Forest` have to become `PlainForest`?** A forest can only be returned again in a fixed time if its copies share their memory, so `Forest` is a `Frozen`. Programs that read, compare, store or pass forests build unchanged. But Stet doesn't allow that name in a record pattern, a constant, an export's signature or a trait's line, or in a call such as `Forest.path(maze, 0, 1)`. Sharing only its lists would break `forest.edges == [0, 1]`, and lending the sampler's own forest would let a caller replace it, against rules 1, 2 and 14.
+- **Is it acceptable that three uses of the name `Forest` have to become `PlainForest`?** A forest can only be returned again in a fixed time if its copies share their memory, so `Forest` is a `Frozen`. Programs that read, compare, store or pass forests build unchanged. But Stet doesn't allow that name in a record pattern, as a constant's type, or in a call such as `Forest.path(maze, 0, 1)`. Sharing only its lists would break `forest.edges == [0, 1]`, and lending the sampler's own forest would let a caller replace it, against rules 1, 2 and 14.
 
 ## Rules that must always hold
 1. Each connected piece gets one tree: every node is joined, there's no loop, and it has one fewer edge than it has nodes.

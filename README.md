@@ -56,7 +56,7 @@ For no limit, give `Int.max_value()` as the `budget` or as `max_nodes`.
 
 **A step** is one random move, one edge attached or one node passed over. The call that finishes also builds the forest, in time proportional to the graph's size. Giving up at a budget and starting again favors no tree.
 
-**A forest** never changes, so it's a `Frozen<PlainForest>`, and its copies share their memory. Read it as you would any record. Write `PlainForest` where Stet allows no `Frozen`: in a record pattern, a constant, an export's signature or a trait's line, or to name a method by its type.
+**A forest** never changes, so it's a `Frozen<PlainForest>`, and its copies share their memory. Read it as you would any record. Write `PlainForest` where Stet allows no `Frozen`: in a record pattern, as a constant's type, or in a call such as `PlainForest.path(maze, 0, 1)`.
 
 **Looking** takes no step and no number, and its time depends only on how much it returns. The settled edges only grow at their end, so a frame can draw just `sampler.settled(after: drawn)`.
 

@@ -146,9 +146,10 @@ test "a finished sampler gives the same forest again, whatever is requested" (
 
 const built_in: PlainForest = spanning.sample(Graph.new(2, [Edge { a: 0, b: 1 }]), _ => 0)
 
-test "a plain forest can be a constant or a pattern" {
+test "a plain forest can be a constant or a pattern, and can name a method" {
   PlainForest { edges, .. } = seeded(Graph.new(2, [Edge { a: 0, b: 1 }]), 1)
   expect edges == [0] and built_in.edges == [0]
+  expect PlainForest.path(seeded(Graph.new(2, [Edge { a: 0, b: 1 }]), 1), 0, 1) == [0]
 }
 
 test "samplers that share a graph at the same time don't disturb each other" {
