@@ -1,5 +1,5 @@
 #!/bin/sh
-# Builds the README's examples of frames, requesting and saving in a project of their own.
+# Builds the README's examples in a project of their own.
 set -eu
 package=$PWD
 work=$(mktemp -d)
@@ -10,11 +10,11 @@ cd "$work/app"
 stet add "$package" you/spanning > /dev/null
 
 use_example() {
-  sed -n "/^## $1/,/^\`\`\`\$/p" "$package/README.md" | sed '1,/^```stet$/d; $d' > src/main.stet
+  sed -n "/^##* $1/,/^\`\`\`\$/p" "$package/README.md" | sed '1,/^```stet$/d; $d' > src/main.stet
 }
 
 # These have to print what their comments say.
-for heading in 'Running in every frame' 'Choosing which node'; do
+for heading in 'spanning' 'Running in every frame' 'Choosing which node'; do
   use_example "$heading"
   stet needs --fix
   stet build src/main.stet --dev -o example

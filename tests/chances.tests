@@ -150,6 +150,14 @@ test "max_nodes limits each piece, once its required edges have been merged" {
   expect spanning.edge_chances(mixed, max_nodes: 3) fails PieceTooLarge { nodes: 4, max_nodes: 3 }
 }
 
+test "a max_nodes of 0 allows only a graph with no nodes" {
+  expect spanning.edge_chances(Graph.new(0, []), max_nodes: 0) == []
+  expect spanning.edge_chances(Graph.new(1, []), max_nodes: 0) fails PieceTooLarge {
+    nodes: 1,
+    max_nodes: 0,
+  }
+}
+
 test "max_nodes can be raised" {
   chances = spanning.edge_chances(Graph.new(101, model.grid(101, 1)), max_nodes: 101)
   expect chances.map(chance => "{chance}") == List<Text>.filled(100, "1")

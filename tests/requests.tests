@@ -37,6 +37,19 @@ test "each piece starts with one node joined, and the settled edges join the res
   expect joined_nodes(sampler).size == small.node_count()
 }
 
+test "the heaviest node counts only the optional edges that leave it and those required to join it" {
+  graph = Graph.new(5, [
+    Edge { a: 0, b: 1, weight: 2 },
+    Edge { a: 1, b: 2 },
+    Edge { a: 2, b: 3, rule: :required },
+    Edge { a: 3, b: 4, weight: 3 },
+    Edge { a: 0, b: 0, weight: 9 },
+    Edge { a: 0, b: 4, weight: 9, rule: :banned },
+  ])
+
+  expect joined_nodes(Sampler.new(graph)) == [2, 3]
+}
+
 // Checks that the sampler finishes at this step and not before.
 fn expect_end(take sampler: Sampler, numbers: [Int], steps: Size, settled: [Int]) {
   expect run_on(edit sampler, steps - sampler.progress().steps - 1, numbers) is none

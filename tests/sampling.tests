@@ -222,6 +222,18 @@ test "a sampler resumes after a bad number, or after its numbers run out" (seed:
   expect sampler.run(0, _ => 0) == seeded(graph, seed)
 }
 
+test "sampling in one go stops at the first bad number" {
+  numbers = [3, 0, 3, 2]
+  var asked = 0
+  expect spanning.sample(Graph.new(4, model.ring_edges()), _ => {
+    asked += 1
+    numbers[asked - 1]
+  }) fails BadNumber { number: 2, limit: 2 }
+
+  expect asked == 4
+}
+
+expect "{BadNumber { number: 2, limit: 2 }}" == "the random number 2 isn't in 0..2"
 expect "{BadNumber { number: 4, limit: 4 }}" == "the random number 4 isn't in 0..4"
 
 test "seeded samples come up about as often as their weights say" {

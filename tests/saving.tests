@@ -35,6 +35,18 @@ test "the same steps give the same bytes, after pauses, a failure or restoring" 
   expect Sampler.restore(saved, ring()).save() == saved
 }
 
+test "a sampler that's saved after a bad number goes on from the step that failed" {
+  var sampler = ring_with([3])
+  expect run_on(edit sampler, 100, [1, 4]) fails BadNumber { number: 4, limit: 4 }
+  expect sampler.progress().steps == 3 and sampler.progress().numbers_used == 1
+  expect sampler.settled() == [0, 3] and sampler.walk() == []
+
+  var restored = Sampler.restore(sampler.save(), ring())
+  expect run_on(edit restored, 100, [1, 3]) is not none
+  expect restored.progress().steps == 7 and restored.progress().numbers_used == 2
+  expect restored.settled() == [0, 3, 2]
+}
+
 test "a finished sampler is restored as finished, and asks for no number" {
   var sampler = Sampler.new(Graph.new(5, model.scattered_edges()))
   _ = run_on(edit sampler, 6, [0])
@@ -201,6 +213,39 @@ test "so is its save of a maze" {
   _ = sampler.run(500, limit => rng.below(limit))
   expect view(Sampler.restore(saved, graph)) == view(sampler)
   expect sampler.save() == saved
+}
+
+test "a finished sampler's save keeps its bytes, and is restored as finished" {
+  saved = codec.from_hex(
+    "3e1509c072a29f08862c4b434bf4613682019df7fe4201020203400758207f214bb7f5357cc05dce452c871bbd"
+      + "747b9a543da813083019c29411d2027a12"
+  ) else panic("it's hex")
+  var sampler = Sampler.new(ring())
+  expect run_on(edit sampler, 100, [1, 0]) is not none and sampler.progress().steps == 7
+  expect sampler.save() == saved and saved.size == 62
+
+  var restored = Sampler.restore(saved, ring())
+  expect restored.is_done()
+  expect restored.progress().steps == 7 and restored.progress().numbers_used == 2
+  expect run_on(edit restored, 0, [])?.edges == [0, 1, 2]
+}
+
+test "the save of a walk that's being attached out of its turn keeps its bytes, and is read" {
+  saved = codec.from_hex(
+    "91deb97c0256b40c862c4b434bf4613682019df7fe4101020241020358207f214bb7f5357cc05dce452c871bbd"
+      + "747b9a543da813083019c29411d2027a12823143d8b700e0"
+  ) else panic("it's hex")
+  var sampler = ring_with([3])
+  _ = run_on(edit sampler, 1, [0])
+  sampler.request(2)
+  _ = run_on(edit sampler, 2, [0, 0])
+  expect sampler.progress().numbers_used == 2
+  expect sampler.settled() == [0, 1] and sampler.walk() == [2]
+  expect model.joined_nodes(sampler) == [0, 1, 2]
+  expect sampler.save() == saved and saved.size == 69
+
+  var restored = Sampler.restore(saved, ring())
+  expect run_on(edit restored, 100, [])?.edges == [0, 1, 2] and restored.progress().steps == 7
 }
 
 // The first version with requests wrote these. Never change them either.
