@@ -6,8 +6,8 @@
 // graph whose weights are far apart.
 
 import big { Integer, Nat }
+import ./counts { Count }
 import ./graphs { Graph }
-import ./saves { Count }
 
 // A fraction from 0 to 1, in lowest terms.
 pub type Chance { pub readonly numerator: Nat, pub readonly denominator: Nat }

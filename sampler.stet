@@ -2,11 +2,12 @@
 
 part proofs/pausing
 
+import ./counts { Count }
 import ./exits { leaves }
 import ./forest { Forest, keeps_roots, roots_are_sound }
 import ./graphs { Graph, are_kept, has_a_way_out, walks_span }
 import ./merged { Merged }
-import ./saves { Count, Save, fingerprint }
+import ./saves { Save, fingerprint }
 import ./walker { Stage, Walker }
 
 // One sample in progress. All of its state is here, so a copy goes on just as the original would.

@@ -4,9 +4,8 @@
 import bytes { Bytes }
 import crc
 import sha256
+import ./counts { Count }
 import ./wiring { Edge, Rule }
-
-pub type Count = Int where it >= 0
 
 // The edges are packed in at most 4 bytes each, and there are fewer of them than nodes.
 internal data Save {

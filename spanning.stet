@@ -3,13 +3,13 @@
 pub module
 
 import ./chances
+import ./counts
 import ./forest
 import ./graphs
-import ./sampler
-import ./saves
+import ./sampler { ask }
 import ./wiring
 
-pub type Count = saves.Count
+pub type Count = counts.Count
 
 pub type Edge = wiring.Edge
 pub type Rule = wiring.Rule
@@ -41,18 +41,18 @@ pub fn sample<E>(graph: Graph, below: fn(Int) -> Int fails E) -> Forest fails E 
   claim if succeeds { graph.is_spanned_by(result) }
 
   // It never gives up.
-  claim fails == sampler.ask failed _
+  claim fails == ask failed _
 
   // It's the forest of a sampler that's given the same numbers.
   claim if succeeds {
     any finished: Sampler {
-      finished.is_sample_of(graph, sampler.ask.calls.filter_map(call => call.result), result)
+      finished.is_sample_of(graph, ask.calls.filter_map(call => call.result), result)
     }
   }
 
-  var walker = Sampler.new(graph)
+  var sampler = Sampler.new(graph)
   loop {
-    if walker.run(1 << 56, below) is some(finished) { return finished }
+    if sampler.run(Int.max_value(), below) is some(finished) { return finished }
   }
 }
 

@@ -57,7 +57,8 @@ fn request_last_node(graph: Graph) {
 
   path = sampler.settled()
   steps = sampler.progress().steps
-  maze = sampler.run(1 << 56, limit => rng.below(limit)) else panic("it should have finished")
+  maze =
+    sampler.run(Int.max_value(), limit => rng.below(limit)) else panic("it should have finished")
   time = Clock.monotonic() - start
   Console.print("The last node was joined after {steps} steps, and the rest in {time}")
   if maze.path(1001, last) != path { panic("the first edges aren't the path from node 1001") }
@@ -88,7 +89,8 @@ data AskedForNumber {}
 
 fn run_when_finished(graph: Graph) {
   var rng = random.new(1), sampler = Sampler.new(graph)
-  first = sampler.run(1 << 56, limit => rng.below(limit)) else panic("it should have finished")
+  first =
+    sampler.run(Int.max_value(), limit => rng.below(limit)) else panic("it should have finished")
   if first.edges.size != 999_999 { panic("the maze has {first.edges.size} edges") }
   expect_quick_frames(sampler, first)
 
