@@ -10,7 +10,11 @@ pub data Link { parent: Size, edge: Size }
 // Where a node is in a forest. A root has no link, and its depth is 0.
 pub data Place { root: Size, depth: Size, link: Link? }
 
-pub type Forest {
+// A forest never changes, so its copies share their memory.
+pub type Forest = Frozen<PlainForest>
+
+// What a Forest holds. Name this one where Stet allows no Frozen, as in a pattern or a constant.
+pub type PlainForest {
   // The numbers of the edges that are used, in ascending order.
   pub readonly edges: List<Size>,
   // The root of each tree, in ascending order.
@@ -22,7 +26,7 @@ pub type Forest {
 
 // Joins all that the included edges can join, and leaves out any of them that would close a loop.
 // A tree's root is the first of `roots` that it holds, or else its lowest node.
-internal fn Forest.grow(wiring: Wiring, is_included: [Bool], roots: [Int]) -> Forest {
+internal fn PlainForest.grow(wiring: Wiring, is_included: [Bool], roots: [Int]) -> PlainForest {
   require is_included.size == wiring.edges.size
   proved require every root in roots { 0 <= root < wiring.node_count }
 
@@ -69,7 +73,7 @@ internal fn Forest.grow(wiring: Wiring, is_included: [Bool], roots: [Int]) -> Fo
     search.add_tree(wiring, is_included, root)
   }
 
-  Forest {
+  PlainForest {
     edges: positions_where(wiring.edges.size, edge => search.is_used[edge]),
     roots: positions_where(wiring.node_count, node => search.places[node].link is none),
     places: take search.places,
@@ -77,10 +81,10 @@ internal fn Forest.grow(wiring: Wiring, is_included: [Bool], roots: [Int]) -> Fo
 }
 
 // Whether the forest is a single tree.
-pub fn Forest.is_tree(self) -> Bool { @roots.size == 1 }
+pub fn PlainForest.is_tree(self) -> Bool { @roots.size == 1 }
 
 // Whether the edge with this number is used.
-pub fn Forest.has_edge(self, edge: Int) -> Bool {
+pub fn PlainForest.has_edge(self, edge: Int) -> Bool {
   claim if is_ascending(@edges) {
     result == any used in @edges { used == edge }
   }
@@ -90,7 +94,7 @@ pub fn Forest.has_edge(self, edge: Int) -> Bool {
 
 // Returns the numbers of the edges that lead from one node to another, in the order that they're
 // crossed, or none if the two are in different trees.
-pub fn Forest.path(self, from: Size, to: Size) -> List<Size>? {
+pub fn PlainForest.path(self, from: Size, to: Size) -> List<Size>? {
   require from < @places.size, to < @places.size
 
   claim never panics
@@ -182,7 +186,7 @@ fn positions_where(count: Size, passes: fn(Size) -> Bool) -> List<Size> {
 
 // Each node's link is one of these edges and leads one level up its tree, and the forest's lists
 // hold just its links and its roots.
-pub spec fn Forest.is_forest_of(self, edges: [Edge]) -> Bool {
+pub spec fn PlainForest.is_forest_of(self, edges: [Edge]) -> Bool {
   (every edge in edges { 0 <= edge.a < @places.size and 0 <= edge.b < @places.size })
     and (every node in 0..@places.size { is_placed(edges, @places, node) })
     and is_ascending(@edges)
@@ -198,7 +202,7 @@ pub spec fn Forest.is_forest_of(self, edges: [Edge]) -> Bool {
 }
 
 // It's a forest of included edges, and no included edge could join two of its trees.
-internal spec fn Forest.spans(self, edges: [Edge], is_included: [Bool]) -> Bool {
+internal spec fn PlainForest.spans(self, edges: [Edge], is_included: [Bool]) -> Bool {
   is_included.size == edges.size
     and @is_forest_of(edges)
     and (every number in @edges { is_included[number] })
@@ -208,7 +212,7 @@ internal spec fn Forest.spans(self, edges: [Edge], is_included: [Bool]) -> Bool 
 }
 
 // A tree's root is the first of `named` that it holds, or else its lowest node.
-pub spec fn Forest.is_rooted_at(self, named: [Int]) -> Bool {
+pub spec fn PlainForest.is_rooted_at(self, named: [Int]) -> Bool {
   (every at, node in named {
     0 <= node < @places.size and named[..at + 1].has(@places[node].root)
   }) and every node, place in @places { place.root <= node or named.has(place.root) }
@@ -222,7 +226,7 @@ pub spec fn are_joined(edges: [Edge], is_included: [Bool], one: Int, other: Int)
 }
 
 // Whether two nodes are in the same tree.
-pub spec fn Forest.connects(self, one: Int, other: Int) -> Bool {
+pub spec fn PlainForest.connects(self, one: Int, other: Int) -> Bool {
   0 <= one < @places.size and 0 <= other < @places.size and @places[one].root == @places[other].root
 }
 

@@ -1,8 +1,8 @@
 import ./wiring { Edge }
 
-fn grown(node_count: Size, ends: [(Int, Int)], roots: [Int] = []) -> Forest {
+fn grown(node_count: Size, ends: [(Int, Int)], roots: [Int] = []) -> PlainForest {
   wiring = Wiring.of(node_count, ends.map(((a, b)) => Edge { a, b })) else panic("a bad test graph")
-  Forest.grow(wiring, List.filled(ends.size, true), roots)
+  PlainForest.grow(wiring, List.filled(ends.size, true), roots)
 }
 
 test "an edge that would close a loop is left out" {

@@ -4,8 +4,8 @@ part proofs/joining
 
 import ./exits { leaves, weight_out }
 import ./forest {
-  is_connected, Forest, Loop, are_joined, has_no_loop, path_closes, route_is_path, roots_are_sound,
-  trees_are_pieces, trees_nest,
+  Forest, Loop, PlainForest, are_joined, has_no_loop, is_connected, path_closes, route_is_path,
+  roots_are_sound, trees_are_pieces, trees_nest,
 }
 import ./merged { Merged, weight_around }
 import ./wiring { Edge, Wiring }
@@ -41,12 +41,12 @@ pub Problem is Shown {
 pub type Graph {
   internal readonly wiring: Frozen<Wiring>,
   // A tree for each connected piece. Every sampled forest has the same roots as this one.
-  internal readonly pieces: Frozen<Forest>,
+  internal readonly pieces: Forest,
   internal readonly merged: Frozen<Merged>,
   // The numbers of the required edges, in ascending order.
   internal readonly required_edges: Frozen<List<Size>>,
   // The forest that the required edges make by themselves.
-  required: ProofOnly<Forest>,
+  required: ProofOnly<PlainForest>,
 }
   claim @required.places.size == @wiring.node_count
     and is_made_of_required(@required, @wiring.edges)
@@ -104,7 +104,7 @@ pub fn Graph.edges(self) -> [Edge] { @wiring.edges }
 pub fn Graph.roots(self) -> [Size] { @pieces.roots }
 
 // Returns the forest that the required edges make by themselves.
-fn join_required(wiring: Wiring) -> Forest fails Problem {
+fn join_required(wiring: Wiring) -> PlainForest fails Problem {
   claim never panics
   claim if succeeds { has_no_required_loop(wiring.edges) }
   claim if succeeds {
@@ -115,7 +115,7 @@ fn join_required(wiring: Wiring) -> Forest fails Problem {
     problem is :required_loop(numbers) and is_required_loop(wiring.edges, numbers)
   }
 
-  forest = Forest.grow(wiring, wiring.edges.map(edge => edge.rule == :required), [])
+  forest = PlainForest.grow(wiring, wiring.edges.map(edge => edge.rule == :required), [])
   for number, edge in wiring.edges {
     if edge.rule == :required and not forest.has_edge(number) {
       others = forest.path(edge.a, edge.b) else panic("an edge is only left out to avoid a loop")
@@ -136,7 +136,7 @@ fn join_required(wiring: Wiring) -> Forest fails Problem {
   forest
 }
 
-fn find_pieces(wiring: Wiring, roots: [Int]) -> Forest fails Problem {
+fn find_pieces(wiring: Wiring, roots: [Int]) -> PlainForest fails Problem {
   claim never panics
   claim if succeeds {
     result.places.size == wiring.node_count and result.spans(wiring.edges, allowed(wiring.edges))
@@ -152,7 +152,7 @@ fn find_pieces(wiring: Wiring, roots: [Int]) -> Forest fails Problem {
     if not 0 <= root < wiring.node_count { fail :unknown_root(root) }
   }
 
-  pieces = Forest.grow(wiring, wiring.edges.map(edge => edge.rule != :banned), roots)
+  pieces = PlainForest.grow(wiring, wiring.edges.map(edge => edge.rule != :banned), roots)
   proof roots_are_sound(pieces, wiring.edges)
   for root in roots {
     first = pieces.places[root].root
@@ -163,7 +163,7 @@ fn find_pieces(wiring: Wiring, roots: [Int]) -> Forest fails Problem {
   pieces
 }
 
-proof fn weight_is_of_group(edges: [Edge], required: Forest, node: Size) {
+proof fn weight_is_of_group(edges: [Edge], required: PlainForest, node: Size) {
   require required.spans(edges, required_only(edges)), node < required.places.size
 
   claim weight_around(edges, required, node) == weight_of_group(edges, node)
@@ -212,7 +212,7 @@ pub spec fn weight_of_group(edges: [Edge], node: Int) -> Int {
   })
 }
 
-spec fn is_made_of_required(forest: Forest, edges: [Edge]) -> Bool {
+spec fn is_made_of_required(forest: PlainForest, edges: [Edge]) -> Bool {
   forest.spans(edges, required_only(edges)) and every number, edge in edges {
     if edge.rule == :required { forest.edges.has(number) }
   }
@@ -233,7 +233,7 @@ pub spec fn has_no_required_loop(edges: [Edge]) -> Bool {
 
 // The forest has every required edge and no banned one, and no other edge could join two of its
 // trees. proofs/laws.stet says what follows from being a forest.
-pub spec fn Graph.is_spanned_by(self, forest: Forest) -> Bool {
+pub spec fn Graph.is_spanned_by(self, forest: PlainForest) -> Bool {
   forest.places.size == @node_count()
     and forest.is_forest_of(@edges())
     and forest.roots == @roots()

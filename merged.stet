@@ -3,7 +3,7 @@
 // one with the allowed forests of the whole graph, and have proportional weights.
 
 import ./exits { Exit, ExitTable, are_grouped, leaves, total_weight }
-import ./forest { Forest, roots_are_sound }
+import ./forest { PlainForest, roots_are_sound }
 import ./wiring { Edge, Wiring }
 
 internal type Merged {
@@ -22,7 +22,8 @@ internal type Merged {
 internal data TooHeavy { node: Size }
 
 // `required` is the forest of the required edges, and `pieces` that of all but the banned ones.
-internal fn Merged.of(wiring: Wiring, required: Forest, pieces: Forest) -> Merged fails TooHeavy {
+internal fn Merged.of(wiring: Wiring, required: PlainForest, pieces: PlainForest) -> Merged
+    fails TooHeavy {
   proved require every edge in wiring.edges { edge.weight >= 1 }
   proved require required.places.size == wiring.node_count and required.is_forest_of(wiring.edges)
   proved require required.is_inside(pieces)
@@ -45,7 +46,7 @@ internal fn Merged.of(wiring: Wiring, required: Forest, pieces: Forest) -> Merge
 }
 
 // A node's group is the position of its root among the roots.
-fn number_groups(required: Forest, edges: ProofOnly<List<Edge>>) -> List<Size> {
+fn number_groups(required: PlainForest, edges: ProofOnly<List<Edge>>) -> List<Size> {
   proved require required.is_forest_of(edges)
 
   claim never panics
@@ -65,7 +66,7 @@ fn number_groups(required: Forest, edges: ProofOnly<List<Edge>>) -> List<Size> {
 
 // Any anchors would give the same chances. Walks spend most of their time at heavy groups, so those
 // are found soonest.
-fn heaviest_groups(pieces: Forest, group_of: [Size], table: ExitTable) -> List<Size> {
+fn heaviest_groups(pieces: PlainForest, group_of: [Size], table: ExitTable) -> List<Size> {
   proved require group_of.size == pieces.places.size and group_of.size <= 1 << 30
   proved require every group in group_of { group < table.size() }
   proved require every one, group in group_of {
@@ -128,7 +129,7 @@ internal spec fn Merged.grows_trees(self, chosen: [u32]) -> Bool {
 }
 
 // The total weight of the optional edges that have just one end in the node's tree.
-internal spec fn weight_around(edges: [Edge], required: Forest, node: Int) -> Int {
+internal spec fn weight_around(edges: [Edge], required: PlainForest, node: Int) -> Int {
   edges.sum(edge => {
     is_exit = required.connects(edge.a, node) != required.connects(edge.b, node)
     if edge.rule == :optional and is_exit { edge.weight } else { 0 }
@@ -136,17 +137,17 @@ internal spec fn weight_around(edges: [Edge], required: Forest, node: Int) -> In
 }
 
 // The groups are the trees of the required edges.
-internal spec fn Merged.has_groups(self, required: Forest) -> Bool {
+internal spec fn Merged.has_groups(self, required: PlainForest) -> Bool {
   @group_of.size == required.places.size
     and @table.size() == required.roots.size
     and every node, group in @group_of { required.roots[group] == required.places[node].root }
 }
 
-internal spec fn Merged.has_anchors(self, pieces: Forest) -> Bool {
+internal spec fn Merged.has_anchors(self, pieces: PlainForest) -> Bool {
   is_one_per_piece(@anchors, @group_of, pieces)
 }
 
-spec fn is_one_per_piece(anchors: [Size], group_of: [Size], pieces: Forest) -> Bool {
+spec fn is_one_per_piece(anchors: [Size], group_of: [Size], pieces: PlainForest) -> Bool {
   group_of.size == pieces.places.size
     and (every node in 0..group_of.size {
       any other, group in group_of { anchors.has(group) and pieces.connects(node, other) }

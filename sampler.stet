@@ -4,7 +4,7 @@ part proofs/pausing
 
 import ./counts { Count }
 import ./exits { leaves }
-import ./forest { Forest, keeps_roots, roots_are_sound }
+import ./forest { Forest, PlainForest, keeps_roots, roots_are_sound }
 import ./graphs { Graph, are_kept, has_a_way_out, walks_span }
 import ./merged { Merged }
 import ./saves { Save, fingerprint }
@@ -17,7 +17,7 @@ pub type Sampler {
   steps: Count,
   numbers_used: Count,
   // The forest, once a call has returned it.
-  forest: Frozen<Forest>?,
+  forest: Forest?,
   // Where it was when it was made or restored, or last took a request.
   origin: ProofOnly<Stage>,
   // The number that each step since then was given, or none if it needed none.
@@ -91,7 +91,7 @@ pub fn Sampler.new(graph: Graph) -> Sampler {
 // `below(limit)` has to return a number from 0 to `limit - 1`, each equally likely. A step calls it
 // at most once. If it fails, or its number is out of range, that step isn't taken, and the sampler
 // can still be resumed.
-pub fn Sampler.run<E>(edit self, budget: Count, below: fn(Int) -> Int fails E) -> Frozen<Forest>?
+pub fn Sampler.run<E>(edit self, budget: Count, below: fn(Int) -> Int fails E) -> Forest?
     fails E | BadNumber {
   claim identical(@graph, old @graph) and @origin == old @origin
   claim if succeeds { (result is not none) == @is_done() }
@@ -338,7 +338,7 @@ internal fn ask<E>(limit: Int, below: fn(Int) -> Int fails E) -> Int fails E | B
   number
 }
 
-fn forest_of(graph: Graph, chosen: [u32]) -> Forest {
+fn forest_of(graph: Graph, chosen: [u32]) -> PlainForest {
   proved require graph.is_joined_by(chosen)
 
   claim never panics
@@ -357,7 +357,7 @@ fn forest_of(graph: Graph, chosen: [u32]) -> Forest {
     is_kept[edge] = true
   }
 
-  forest = Forest.grow(graph.wiring, is_kept, graph.roots())
+  forest = PlainForest.grow(graph.wiring, is_kept, graph.roots())
   proof keeps_roots(forest, graph.pieces, graph.wiring.edges)
   proof walks_span(graph, chosen, is_kept, forest)
   forest

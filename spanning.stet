@@ -23,10 +23,10 @@ pub type UnknownNode = sampler.UnknownNode
 pub type BadSave = sampler.BadSave
 
 // A forest never changes, so its copies share their memory.
-pub type Forest = Frozen<PlainForest>
+pub type Forest = forest.Forest
 
 // What a Forest holds. Name this one where Stet allows no Frozen, as in a pattern or a constant.
-pub type PlainForest = forest.Forest
+pub type PlainForest = forest.PlainForest
 pub type Place = forest.Place
 pub type Link = forest.Link
 pub type Route = forest.Route  // This is only for proofs.

@@ -16,7 +16,7 @@ internal spec fn are_kept(is_kept: [Bool], edges: [Edge], chosen: [u32]) -> Bool
 }
 
 // A forest that's grown from the required and chosen edges has them all, and spans the graph.
-internal proof fn walks_span(graph: Graph, chosen: [u32], is_kept: [Bool], forest: Forest) {
+internal proof fn walks_span(graph: Graph, chosen: [u32], is_kept: [Bool], forest: PlainForest) {
   spec edges = graph.wiring.edges
 
   require graph.is_joined_by(chosen), are_kept(is_kept, edges, chosen)
@@ -51,7 +51,7 @@ internal proof fn walks_span(graph: Graph, chosen: [u32], is_kept: [Bool], fores
 }
 
 // The forest connects each node that the first `count` chosen edges reach to an anchor.
-proof fn reaches_anchor(graph: Graph, chosen: [u32], forest: Forest, count: Int, node: Int) {
+proof fn reaches_anchor(graph: Graph, chosen: [u32], forest: PlainForest, count: Int, node: Int) {
   spec merged = graph.merged
 
   require merged.grows_trees(chosen), graph.required.is_inside(forest)
@@ -77,7 +77,7 @@ proof fn reaches_anchor(graph: Graph, chosen: [u32], forest: Forest, count: Int,
 }
 
 // The nodes can be put on two sides so that just this kept edge crosses, so a forest needs it.
-proof fn is_needed(graph: Graph, chosen: [u32], is_kept: [Bool], forest: Forest, cut: Int) {
+proof fn is_needed(graph: Graph, chosen: [u32], is_kept: [Bool], forest: PlainForest, cut: Int) {
   spec edges = graph.wiring.edges
 
   require graph.merged.grows_trees(chosen), are_kept(is_kept, edges, chosen)
@@ -110,7 +110,7 @@ spec fn side(graph: Graph, chosen: [u32], cut: Int, node: Int) -> Bool {
 }
 
 // Whether the way from the node to its root crosses this edge.
-spec fn is_below(forest: Forest, cut: Int, node: Int) -> Bool {
+spec fn is_below(forest: PlainForest, cut: Int, node: Int) -> Bool {
   decreases if 0 <= node < forest.places.size { forest.places[node].depth } else { 0 }
 
   if not 0 <= node < forest.places.size { return false }

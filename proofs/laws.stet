@@ -15,12 +15,12 @@ pub spec fn Loop.is_in(self, edges: [Edge]) -> Bool {
     }
 }
 
-pub spec fn Forest.holds(self, number: Int) -> Bool {
+pub spec fn PlainForest.holds(self, number: Int) -> Bool {
   any used in @edges { used == number }
 }
 
 // No loop is made of a forest's edges alone.
-pub proof fn has_no_loop(forest: Forest, edges: [Edge], ring: Loop) {
+pub proof fn has_no_loop(forest: PlainForest, edges: [Edge], ring: Loop) {
   require forest.is_forest_of(edges), ring.is_in(edges)
 
   claim any number in ring.edges { not forest.holds(number) }
@@ -57,7 +57,13 @@ spec fn position_of_largest(numbers: [Int]) -> Int {
 
 // A tree is connected. However the nodes are put on two sides, if a tree has a node on each side
 // then one of the forest's edges crosses over.
-pub proof fn is_connected(forest: Forest, edges: [Edge], sides: [Bool], one: Size, other: Size) {
+pub proof fn is_connected(
+  forest: PlainForest,
+  edges: [Edge],
+  sides: [Bool],
+  one: Size,
+  other: Size,
+) {
   require forest.is_forest_of(edges), sides.size == forest.places.size
   require forest.connects(one, other), sides[one] != sides[other]
 
@@ -67,7 +73,7 @@ pub proof fn is_connected(forest: Forest, edges: [Edge], sides: [Bool], one: Siz
   is_on_side_of_root(forest, edges, sides, other)
 }
 
-proof fn is_on_side_of_root(forest: Forest, edges: [Edge], sides: [Bool], node: Size) {
+proof fn is_on_side_of_root(forest: PlainForest, edges: [Edge], sides: [Bool], node: Size) {
   require forest.is_forest_of(edges), sides.size == forest.places.size, node < sides.size
   decreases forest.places[node].depth
 
@@ -81,7 +87,7 @@ proof fn is_on_side_of_root(forest: Forest, edges: [Edge], sides: [Bool], node: 
 }
 
 // Each node's root is listed as a root, and is its own root.
-internal proof fn roots_are_sound(forest: Forest, edges: [Edge]) {
+internal proof fn roots_are_sound(forest: PlainForest, edges: [Edge]) {
   require forest.is_forest_of(edges)
 
   claim forest.roots.size <= forest.places.size
@@ -94,7 +100,7 @@ internal proof fn roots_are_sound(forest: Forest, edges: [Edge]) {
   }
 }
 
-proof fn root_is_listed(forest: Forest, edges: [Edge], node: Size) {
+proof fn root_is_listed(forest: PlainForest, edges: [Edge], node: Size) {
   require forest.is_forest_of(edges), node < forest.places.size
   decreases forest.places[node].depth
 
@@ -104,7 +110,7 @@ proof fn root_is_listed(forest: Forest, edges: [Edge], node: Size) {
 }
 
 // If one forest connects the ends of each of another's edges, it connects all that the other does.
-internal proof fn trees_nest(inner: Forest, outer: Forest, edges: [Edge]) {
+internal proof fn trees_nest(inner: PlainForest, outer: PlainForest, edges: [Edge]) {
   require inner.is_forest_of(edges), inner.places.size == outer.places.size
   require every number in inner.edges { outer.connects(edges[number].a, edges[number].b) }
 
@@ -115,12 +121,12 @@ internal proof fn trees_nest(inner: Forest, outer: Forest, edges: [Edge]) {
   }
 }
 
-internal spec fn Forest.is_inside(self, outer: Forest) -> Bool {
+internal spec fn PlainForest.is_inside(self, outer: PlainForest) -> Bool {
   @places.size == outer.places.size
     and every node, place in @places { outer.connects(node, place.root) }
 }
 
-proof fn reaches_root(inner: Forest, outer: Forest, edges: [Edge], node: Size) {
+proof fn reaches_root(inner: PlainForest, outer: PlainForest, edges: [Edge], node: Size) {
   require inner.is_forest_of(edges),
     inner.places.size == outer.places.size,
     node < inner.places.size
@@ -133,7 +139,7 @@ proof fn reaches_root(inner: Forest, outer: Forest, edges: [Edge], node: Size) {
 }
 
 // A forest that's given the roots of one that it lies inside has each of them as a root.
-internal proof fn keeps_roots(inner: Forest, outer: Forest, edges: [Edge]) {
+internal proof fn keeps_roots(inner: PlainForest, outer: PlainForest, edges: [Edge]) {
   require inner.is_forest_of(edges),
     outer.is_forest_of(edges),
     inner.places.size == outer.places.size
@@ -146,7 +152,7 @@ internal proof fn keeps_roots(inner: Forest, outer: Forest, edges: [Edge]) {
 }
 
 // Each tree has one fewer edge than it has nodes.
-pub proof fn has_one_fewer_edge(forest: Forest, edges: [Edge], root: Size) {
+pub proof fn has_one_fewer_edge(forest: PlainForest, edges: [Edge], root: Size) {
   require forest.is_forest_of(edges), forest.roots.has(root)
 
   claim edges_of_tree(forest, edges, root).size == nodes_of_tree(forest, root).size - 1
@@ -168,7 +174,7 @@ pub proof fn has_one_fewer_edge(forest: Forest, edges: [Edge], root: Size) {
   pigeonhole(numbers, number => node_below(forest, edges, root, number), nodes)
 }
 
-proof fn edge_has_its_node(forest: Forest, edges: [Edge], root: Size, number: Int) {
+proof fn edge_has_its_node(forest: PlainForest, edges: [Edge], root: Size, number: Int) {
   require forest.is_forest_of(edges), forest.roots.has(root)
   require number == -1 or is_edge_of_tree(forest, edges, root, number)
 
@@ -176,7 +182,7 @@ proof fn edge_has_its_node(forest: Forest, edges: [Edge], root: Size, number: In
   claim forest.connects(node, root) and edge_above(forest, node) == number
 }
 
-pub spec fn nodes_of_tree(forest: Forest, root: Int) -> [Int] {
+pub spec fn nodes_of_tree(forest: PlainForest, root: Int) -> [Int] {
   claim every node in result { forest.connects(node, root) }
   claim every node in 0..forest.places.size {
     if forest.connects(node, root) { result.has(node) }
@@ -185,7 +191,7 @@ pub spec fn nodes_of_tree(forest: Forest, root: Int) -> [Int] {
   range_list(0, forest.places.size).filter(node => forest.connects(node, root))
 }
 
-pub spec fn edges_of_tree(forest: Forest, edges: [Edge], root: Int) -> [Int] {
+pub spec fn edges_of_tree(forest: PlainForest, edges: [Edge], root: Int) -> [Int] {
   claim every number in result { is_edge_of_tree(forest, edges, root, number) }
   claim every number in 0..edges.size {
     if is_edge_of_tree(forest, edges, root, number) { result.has(number) }
@@ -194,11 +200,11 @@ pub spec fn edges_of_tree(forest: Forest, edges: [Edge], root: Int) -> [Int] {
   range_list(0, edges.size).filter(number => is_edge_of_tree(forest, edges, root, number))
 }
 
-pub spec fn is_edge_of_tree(forest: Forest, edges: [Edge], root: Int, number: Int) -> Bool {
+pub spec fn is_edge_of_tree(forest: PlainForest, edges: [Edge], root: Int, number: Int) -> Bool {
   0 <= number < edges.size and forest.edges.has(number) and forest.connects(edges[number].a, root)
 }
 
-spec fn edge_above(forest: Forest, node: Int) -> Int {
+spec fn edge_above(forest: PlainForest, node: Int) -> Int {
   if 0 <= node < forest.places.size and forest.places[node].link is some(link) {
     link.edge
   } else {
@@ -206,7 +212,7 @@ spec fn edge_above(forest: Forest, node: Int) -> Int {
   }
 }
 
-spec fn node_below(forest: Forest, edges: [Edge], root: Int, number: Int) -> Int {
+spec fn node_below(forest: PlainForest, edges: [Edge], root: Int, number: Int) -> Int {
   if not 0 <= number < edges.size { return root }
   if links_by(forest.places, edges[number].a, number) { edges[number].a } else { edges[number].b }
 }

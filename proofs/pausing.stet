@@ -155,19 +155,24 @@ internal spec fn Sampler.numbers(self) -> [Int] { numbers_in(@history) }
 internal spec fn Sampler.limit(self) -> Int { @walker.stage().limit(@graph.merged) }
 
 // It has built this forest, and keeps it.
-internal spec fn Sampler.has_made(self, forest: Forest) -> Bool {
+internal spec fn Sampler.has_made(self, forest: PlainForest) -> Bool {
   @forest is some(kept) and kept.value == forest and @leads_to(forest)
 }
 
 // Its walks are finished, and this is the forest of their edges.
-spec fn Sampler.leads_to(self, forest: Forest) -> Bool {
+spec fn Sampler.leads_to(self, forest: PlainForest) -> Bool {
   @walker.at == @graph.merged.table.size()
     and @graph.is_joined_by(@walker.chosen)
     and forest == forest_of(@graph, @walker.chosen)
 }
 
 // The sampler made this forest of the graph, from the first few of these numbers.
-internal spec fn Sampler.is_sample_of(self, graph: Graph, numbers: [Int], forest: Forest) -> Bool {
+internal spec fn Sampler.is_sample_of(
+  self,
+  graph: Graph,
+  numbers: [Int],
+  forest: PlainForest,
+) -> Bool {
   identical(@graph, graph)
     and @began_afresh()
     and @numbers().is_prefix_of(numbers)

@@ -1,10 +1,10 @@
-// Why the edges that `Forest.path` returns are a path.
+// Why the edges that `PlainForest.path` returns are a path.
 
 part of forest
 
 // Between two nodes of a tree, `path` returns edges of the forest that lead from one to the other
 // in that order, and that pass no node twice.
-pub proof fn path_is_sound(forest: Forest, edges: [Edge], from: Size, to: Size) {
+pub proof fn path_is_sound(forest: PlainForest, edges: [Edge], from: Size, to: Size) {
   require forest.is_forest_of(edges), forest.connects(from, to)
 
   spec route = forest.route(from, to)
@@ -15,7 +15,7 @@ pub proof fn path_is_sound(forest: Forest, edges: [Edge], from: Size, to: Size) 
 }
 
 // Climbs from whichever end is deeper until the two meet.
-pub spec fn Forest.route(self, from: Size, to: Size) -> Route {
+pub spec fn PlainForest.route(self, from: Size, to: Size) -> Route {
   decreases (@places.get(from)?.depth else 0) + (@places.get(to)?.depth else 0)
 
   claim result.nodes.size == result.edges.size + 1
@@ -33,7 +33,7 @@ pub spec fn Forest.route(self, from: Size, to: Size) -> Route {
   }
 }
 
-internal proof fn route_is_path(forest: Forest, edges: [Edge], from: Size, to: Size) {
+internal proof fn route_is_path(forest: PlainForest, edges: [Edge], from: Size, to: Size) {
   require forest.is_forest_of(edges), forest.connects(from, to)
   decreases forest.places[from].depth + forest.places[to].depth
 
@@ -80,7 +80,7 @@ proof fn can_end_with(rest: Route, edges: [Edge], from: Int, to: Int, node: Int,
 
 // The trees of a grown forest are just the pieces that its edges were chosen from.
 internal proof fn trees_are_pieces(
-  forest: Forest,
+  forest: PlainForest,
   edges: [Edge],
   is_included: [Bool],
   one: Size,
@@ -104,7 +104,7 @@ internal proof fn trees_are_pieces(
 }
 
 proof fn stays_in_tree(
-  forest: Forest,
+  forest: PlainForest,
   edges: [Edge],
   is_included: [Bool],
   route: Route,
