@@ -7,7 +7,7 @@ import ./exits { leaves }
 import ./forest { Forest, PlainForest, keeps_roots, roots_are_sound }
 import ./graphs { Graph, are_kept, has_a_way_out, walks_span }
 import ./merged { Merged }
-import ./saves { Save, fingerprint }
+import ./saves { Snapshot, fingerprint }
 import ./walker { Stage, Walker }
 
 // One sample in progress. All of its state is here, so a copy goes on just as the original would.
@@ -228,16 +228,12 @@ pub fn Sampler.request(edit self, node: Int) fails UnknownNode {
 
 // Returns at most 200 bytes plus 8 for each node. They hold neither the graph nor a generator.
 pub fn Sampler.save(self) -> List<u8> {
-  save = Save {
+  Snapshot {
     fingerprint: fingerprint(@graph.node_count(), @graph.edges()),
     steps: @steps,
     numbers_used: @numbers_used,
-    start: @walker.start(),
-    walk: @walker.path.map(move => move.edge),
-    chosen: copy @walker.chosen,
-  }
-
-  save.encode(@walker.detour())
+    walker: @walker.save(),
+  }.encode()
 }
 
 // Returns a sampler that goes on as the saved one would have. The graph has to have the same nodes
@@ -247,16 +243,15 @@ pub fn Sampler.restore(saved: [u8], graph: Graph) -> Sampler fails BadSave {
   claim terminates
   claim if succeeds { identical(result.graph, graph) }
 
-  (save, detour) = Save.decode(saved) else fail :damaged
-  if save.fingerprint != fingerprint(graph.node_count(), graph.edges()) { fail :another_graph }
+  snapshot = Snapshot.decode(saved) else fail :damaged
+  if snapshot.fingerprint != fingerprint(graph.node_count(), graph.edges()) { fail :another_graph }
 
-  walker = Walker.restore(graph.merged, graph.edges(), save.chosen, save.start, save.walk, detour)
-    else fail :damaged
+  walker = Walker.restore(graph.merged, graph.edges(), snapshot.walker) else fail :damaged
   Sampler {
     graph,
     walker,
-    steps: save.steps,
-    numbers_used: save.numbers_used,
+    steps: snapshot.steps,
+    numbers_used: snapshot.numbers_used,
     forest: none,
     origin: proof_only(walker.stage()),
     history: proof_only([]),

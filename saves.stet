@@ -5,17 +5,25 @@ import bytes { Bytes }
 import crc
 import sha256
 import ./counts { Count }
+import ./walker { SavedWalker }
 import ./wiring { Edge, Rule }
 
-// The edges are packed in at most 4 bytes each, and there are fewer of them than nodes.
+// All that a save holds. The rest of the package knows nothing of how the bytes divide it.
+internal data Snapshot {
+  fingerprint: [u8; 32],
+  steps: Count,
+  numbers_used: Count,
+  walker: SavedWalker,
+}
+
+// The first version's fields. The edges are packed in at most 4 bytes each, and there are fewer of
+// them than nodes.
 internal data Save {
   fingerprint: [u8; 32],
   steps: Count,
   numbers_used: Count,
-  // The group that the present walk began at, and the edges that it has crossed.
   start: Size,
   walk: List<u32>,
-  // The edges that have been attached, in order.
   chosen: List<u32>,
 }
 
@@ -28,6 +36,26 @@ internal data Detour { turn: Size, requested: Size? }
 Detour is Bytes
 
 const checksum_size = 8
+
+// The turn and the request are only written if they aren't the usual ones.
+internal fn Snapshot.encode(take self) -> List<u8> {
+  Snapshot { fingerprint, steps, numbers_used, walker } = take self
+  SavedWalker { chosen, turn, requested, start, walk } = take walker
+  order = Detour { turn, requested }
+  save = Save { fingerprint, steps, numbers_used, start, walk, chosen }
+  save.encode(if order == usual_order(start) { none } else { order })
+}
+
+internal fn Snapshot.decode(encoded: [u8]) -> Snapshot? {
+  (save, detour) = try Save.decode(encoded)
+  Save { fingerprint, steps, numbers_used, start, walk, chosen } = take save
+  order = detour else usual_order(start)
+  walker = SavedWalker { chosen, turn: order.turn, requested: order.requested, start, walk }
+  Snapshot { fingerprint, steps, numbers_used, walker }
+}
+
+// What a save with no Detour means: nothing is requested, and the walk began in its turn.
+fn usual_order(start: Size) -> Detour { Detour { turn: start, requested: none } }
 
 internal fn Save.encode(self, detour: Detour? = none) -> List<u8> {
   claim @is_encoded_as(detour, result)

@@ -15,7 +15,6 @@ part proofs/wilson
 
 import ./exits { crosses, leaves, pick, total_weight, weight_out }
 import ./merged { Merged }
-import ./saves { Detour }
 import ./wiring { Edge }
 
 internal type Walker {
@@ -38,6 +37,16 @@ internal data Move { from: u32, edge: u32 }
 // counts if the path's move at that index is from this group.
 data Mark { is_attached: Bool = false, path_index: u32 = 0 }
 
+// What's saved of a walker. The rest is worked out again from this and the graph.
+internal data SavedWalker {
+  chosen: List<u32>,
+  turn: Size,
+  requested: Size?,
+  // The group that the present walk began at, and the edges that it has crossed.
+  start: Size,
+  walk: List<u32>,
+}
+
 internal fn Walker.new(merged: Merged) -> Walker {
   claim never panics
   claim result.is_sound(merged) and result.stage() == Stage { at: 0, path: [], chosen: [] }
@@ -48,16 +57,19 @@ internal fn Walker.new(merged: Merged) -> Walker {
   Walker { at: 0, path: [], chosen: [], turn: 0, requested: none, marks }
 }
 
-// Attaches the chosen edges, and then walks from `start`. These may be forged, so it returns none
-// unless they make trees and a loop-free walk that the algorithm can go on from.
-internal fn Walker.restore(
-  merged: Merged,
-  edges: [Edge],
-  chosen: [u32],
-  start: Size,
-  walk: [u32],
-  detour: Detour?,
-) -> Walker? {
+internal fn Walker.save(self) -> SavedWalker {
+  SavedWalker {
+    chosen: copy @chosen,
+    turn: @turn,
+    requested: @requested,
+    start: if @path.first() is some(first) { first.from } else { @at },
+    walk: @path.map(move => move.edge),
+  }
+}
+
+// What's saved may be forged, so this returns none unless it makes trees and a loop-free walk that
+// the algorithm can go on from.
+internal fn Walker.restore(merged: Merged, edges: [Edge], saved: SavedWalker) -> Walker? {
   proved require edges == merged.edges
 
   claim never panics
@@ -65,10 +77,24 @@ internal fn Walker.restore(
   claim if result is some(walker) { walker.is_sound(merged) }
 
   // A real walker's state is never refused, and comes back as it was.
-  claim every saved: Walker {
-    if saved.is_saved_as(merged, chosen, start, walk, detour) {
-      result is some(walker) and walker.stage() == saved.stage()
-    }
+  claim every real: Walker {
+    if real.is_saved_as(merged, saved) { result is some(walker) and walker.stage() == real.stage() }
+  }
+
+  attached = try Walker.with_chosen(merged, edges, saved.chosen)
+  ready = try attached.with_order(saved)
+  ready.with_walk(merged, edges, saved)
+}
+
+// Attaches the edges to a new walker's trees. Each has to bring in one more group.
+fn Walker.with_chosen(merged: Merged, edges: [Edge], chosen: [u32]) -> Walker? {
+  proved require edges == merged.edges
+
+  claim never panics
+  claim terminates
+  claim (result is not none) == merged.grows_trees(chosen)
+  claim if result is some(walker) {
+    walker.is_sound(merged) and walker.stage() == Stage { at: 0, path: [], chosen }
   }
 
   var walker = Walker.new(merged)
@@ -83,47 +109,48 @@ internal fn Walker.restore(
     walker.chosen.push(number)
   }
 
-  walker.turn = detour?.turn else start
-  if max(start, walker.turn) > walker.marks.size { return none }
-  if not walker.marks[..walker.turn].all(mark => mark.is_attached) { return none }
+  walker
+}
 
-  walker.requested = detour?.requested
-  if walker.requested is some(group) and (try walker.marks.get(group)).is_attached { return none }
+// Takes up the turn and the request, and goes to the walk's start. The groups before the turn have
+// to be attached, the requested one mustn't be, and only a walk that's under way can be from a
+// group that isn't next.
+fn Walker.with_order(take self, saved: SavedWalker) -> Walker? {
+  if max(saved.start, saved.turn) > @marks.size { return none }
+  if not @marks[..saved.turn].all(mark => mark.is_attached) { return none }
+  if saved.requested is some(group) and (try @marks.get(group)).is_attached { return none }
 
-  if walk.is_empty() and start != walker.next_start() { return none }
-  walker.at = start
-  for index, number in walk {
-    invariant walker.has_true_marks(merged) and walker.path.size == index
-    invariant if index == 0 { walker.at == start }
-    invariant every saved: Walker {
-      if saved.is_saved_as(merged, chosen, start, walk, detour) {
-        walker.path == saved.path[..index] and walker.at == saved.group_at(index)
+  @turn = saved.turn
+  @requested = saved.requested
+  @at = saved.start
+  if saved.walk.is_empty() and @at != @next_start() { return none }
+  self
+}
+
+// Crosses the walk's edges again. Each has to lead on from outside the trees, and close no loop.
+fn Walker.with_walk(take self, merged: Merged, edges: [Edge], saved: SavedWalker) -> Walker? {
+  for index, number in saved.walk {
+    invariant @has_true_marks(merged) and @path.size == index
+    invariant if index == 0 { @at == saved.start }
+    invariant every real: Walker {
+      if real.is_saved_as(merged, saved) {
+        @path == real.path[..index] and @at == real.group_at(index)
       }
     }
 
     (a, b) = try merged.groups_joined_by(edges, number)
-    if (walker.at != a and walker.at != b) or walker.marks[walker.at].is_attached { return none }
-    proof pigeonhole_in_range(walker.path, move => Int(move.from), 0, walker.marks.size)
-    walker.cross(number, u32(if walker.at == a { b } else { a }))
-    if walker.path.size <= index { return none }  // That closed a loop.
+    if (@at != a and @at != b) or @marks[@at].is_attached { return none }
+    proof pigeonhole_in_range(@path, move => Int(move.from), 0, @marks.size)
+    @cross(number, u32(if @at == a { b } else { a }))
+    if @path.size <= index { return none }  // That closed a loop.
   }
 
-  walker
+  self
 }
 
 internal fn Walker.is_done(self) -> Bool { @at == @marks.size }
 
 internal fn Walker.is_attached(self, group: Size) -> Bool { @marks[group].is_attached }
-
-// The group that the present walk began at.
-internal fn Walker.start(self) -> Size {
-  if @path.first() is some(first) { first.from } else { @at }
-}
-
-internal fn Walker.detour(self) -> Detour? {
-  if @requested is none and @start() == @turn { return none }
-  Detour { turn: @turn, requested: @requested }
-}
 
 // The group that the walker goes to whenever it has no path.
 fn Walker.next_start(self) -> Size { @requested else @turn }

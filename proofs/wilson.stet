@@ -109,21 +109,14 @@ spec fn Walker.has_true_marks(self, merged: Merged) -> Bool {
     and if @requested is some(group) { group < @marks.size and not @marks[group].is_attached }
 }
 
-internal spec fn Walker.is_saved_as(
-  self,
-  merged: Merged,
-  chosen: [u32],
-  start: Int,
-  walk: [u32],
-  detour: Detour?,
-) -> Bool {
+internal spec fn Walker.is_saved_as(self, merged: Merged, saved: SavedWalker) -> Bool {
   @is_sound(merged)
-    and @chosen == chosen
-    and @group_at(0) == start
-    and @turn == (detour?.turn else start)
-    and @requested == detour?.requested
-    and @path.size == walk.size
-    and every index, move in @path { move.edge == walk[index] }
+    and @chosen == saved.chosen
+    and @turn == saved.turn
+    and @requested == saved.requested
+    and @group_at(0) == saved.start
+    and @path.size == saved.walk.size
+    and every index, move in @path { move.edge == saved.walk[index] }
 }
 
 // The move leads from a group that's outside the trees, and is on the path once, to the next one.
