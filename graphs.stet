@@ -4,8 +4,8 @@ part proofs/joining
 
 import ./exits { leaves, weight_out }
 import ./forest {
-  Forest, Loop, PlainForest, are_joined, has_no_loop, is_connected, path_closes, route_is_path,
-  roots_are_sound, trees_are_pieces, trees_nest,
+  Forest, Loop, PlainForest, are_joined, has_no_loop, is_connected, keeps_roots, path_closes,
+  route_is_path, roots_are_sound, trees_are_pieces, trees_nest,
 }
 import ./merged { Merged, weight_around }
 import ./wiring { Edge, Wiring }
@@ -102,6 +102,32 @@ pub fn Graph.edges(self) -> [Edge] { @wiring.edges }
 
 // The root of each connected piece, in ascending order.
 pub fn Graph.roots(self) -> [Size] { @pieces.roots }
+
+// Returns the forest of the required edges and the chosen ones, once the walks have ended.
+internal fn forest_of(graph: Graph, chosen: [u32]) -> PlainForest {
+  proved require graph.is_joined_by(chosen)
+
+  claim never panics
+  claim terminates
+  claim graph.is_spanned_by(result)
+
+  // The forest is the one that the walks made, so building it favors no edge.
+  claim every number, edge in graph.wiring.edges {
+    result.edges.has(number) == (edge.rule == :required or any other in chosen { other == number })
+  }
+
+  var is_kept = graph.edges().map(edge => edge.rule == :required)
+  for at, edge in chosen {
+    invariant are_kept(is_kept, graph.wiring.edges, chosen[..at])
+
+    is_kept[edge] = true
+  }
+
+  forest = PlainForest.grow(graph.wiring, is_kept, graph.roots())
+  proof keeps_roots(forest, graph.pieces, graph.wiring.edges)
+  proof walks_span(graph, chosen, is_kept, forest)
+  forest
+}
 
 // Returns the forest that the required edges make by themselves.
 fn join_required(wiring: Wiring) -> PlainForest fails Problem {

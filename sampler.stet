@@ -1,11 +1,11 @@
-// Runs a Walker on the caller's random numbers and budget, and turns its edges into a forest.
+// Runs a Walker on the caller's random numbers and budget, and shows how far it has come.
 
-part proofs/pausing
+part saving, proofs/pausing
 
 import ./counts { Count }
 import ./exits { leaves }
-import ./forest { Forest, PlainForest, keeps_roots, roots_are_sound }
-import ./graphs { Graph, are_kept, has_a_way_out, walks_span }
+import ./forest { Forest, PlainForest, roots_are_sound }
+import ./graphs { Graph, forest_of, has_a_way_out }
 import ./merged { Merged }
 import ./saves { Snapshot, fingerprint }
 import ./walker { Stage, Walker }
@@ -55,18 +55,6 @@ pub data UnknownNode { node: Int }
 
 pub UnknownNode is Shown {
   fn text(self) -> Text { "node {@node} isn't in the graph" }
-}
-
-// Why a save was refused.
-pub type BadSave = damaged | another_graph
-
-pub BadSave is Shown {
-  fn text(self) -> Text {
-    match self {
-      :damaged => "the bytes aren't a whole, undamaged save of a sampler"
-      :another_graph => "the save is of a graph with other nodes or edges"
-    }
-  }
 }
 
 pub fn Sampler.new(graph: Graph) -> Sampler {
@@ -126,6 +114,9 @@ pub fn Sampler.run<E>(edit self, budget: Count, below: fn(Int) -> Int fails E) -
       and if (old self).puts_first(node) { @puts_first(node) }
   }
 
+  // Advancing a finished sampler does nothing. Looking for the kept forest first would work as
+  // well, but the proofs of `run_on` and `sample_on` then run out of search in a user's
+  // `stet prove deps`.
   @advance(budget, below)
   if not @is_done() { return none }
   if @forest is none {
@@ -226,38 +217,6 @@ pub fn Sampler.request(edit self, node: Int) fails UnknownNode {
   @history = proof_only([])
 }
 
-// Returns at most 200 bytes plus 8 for each node. They hold neither the graph nor a generator.
-pub fn Sampler.save(self) -> List<u8> {
-  Snapshot {
-    fingerprint: fingerprint(@graph.node_count(), @graph.edges()),
-    steps: @steps,
-    numbers_used: @numbers_used,
-    walker: @walker.save(),
-  }.encode()
-}
-
-// Returns a sampler that goes on as the saved one would have. The graph has to have the same nodes
-// and edges, but may have other roots. Any bytes are safe to give it.
-pub fn Sampler.restore(saved: [u8], graph: Graph) -> Sampler fails BadSave {
-  claim never panics
-  claim terminates
-  claim if succeeds { identical(result.graph, graph) }
-
-  snapshot = Snapshot.decode(saved) else fail :damaged
-  if snapshot.fingerprint != fingerprint(graph.node_count(), graph.edges()) { fail :another_graph }
-
-  walker = Walker.restore(graph.merged, graph.edges(), snapshot.walker) else fail :damaged
-  Sampler {
-    graph,
-    walker,
-    steps: snapshot.steps,
-    numbers_used: snapshot.numbers_used,
-    forest: none,
-    origin: proof_only(walker.stage()),
-    history: proof_only([]),
-  }
-}
-
 fn Sampler.advance<E>(edit self, budget: Count, below: fn(Int) -> Int fails E) {
   claim identical(@graph, old @graph) and @origin == old @origin
   claim fails == ask failed _
@@ -331,31 +290,6 @@ internal fn ask<E>(limit: Int, below: fn(Int) -> Int fails E) -> Int fails E | B
   number = below(limit)
   if not 0 <= number < limit { fail BadNumber { number, limit } }
   number
-}
-
-fn forest_of(graph: Graph, chosen: [u32]) -> PlainForest {
-  proved require graph.is_joined_by(chosen)
-
-  claim never panics
-  claim terminates
-  claim graph.is_spanned_by(result)
-
-  // The forest is the one that the walks made, so building it favors no edge.
-  claim every number, edge in graph.wiring.edges {
-    result.edges.has(number) == (edge.rule == :required or any other in chosen { other == number })
-  }
-
-  var is_kept = graph.edges().map(edge => edge.rule == :required)
-  for at, edge in chosen {
-    invariant are_kept(is_kept, graph.wiring.edges, chosen[..at])
-
-    is_kept[edge] = true
-  }
-
-  forest = PlainForest.grow(graph.wiring, is_kept, graph.roots())
-  proof keeps_roots(forest, graph.pieces, graph.wiring.edges)
-  proof walks_span(graph, chosen, is_kept, forest)
-  forest
 }
 
 // The claims are written in terms of these definitions, which are never compiled.

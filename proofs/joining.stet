@@ -9,14 +9,14 @@ internal spec fn Graph.is_joined_by(self, chosen: [u32]) -> Bool {
 }
 
 // Whether each edge is required or chosen.
-internal spec fn are_kept(is_kept: [Bool], edges: [Edge], chosen: [u32]) -> Bool {
+spec fn are_kept(is_kept: [Bool], edges: [Edge], chosen: [u32]) -> Bool {
   is_kept.size == edges.size and every number, edge in edges {
     is_kept[number] == (edge.rule == :required or any other in chosen { other == number })
   }
 }
 
 // A forest that's grown from the required and chosen edges has them all, and spans the graph.
-internal proof fn walks_span(graph: Graph, chosen: [u32], is_kept: [Bool], forest: PlainForest) {
+proof fn walks_span(graph: Graph, chosen: [u32], is_kept: [Bool], forest: PlainForest) {
   spec edges = graph.wiring.edges
 
   require graph.is_joined_by(chosen), are_kept(is_kept, edges, chosen)
