@@ -1,6 +1,8 @@
 // Runs a Walker on the caller's random numbers and budget, and shows how far it has come.
+//
+// The claims are written in terms of the definitions in proofs/sampler_terms.stet.
 
-part saving, proofs/pausing
+part saving, proofs/pausing, proofs/requesting, proofs/sampler_terms
 
 import ./counts { Count }
 import ./exits { leaves }
@@ -292,26 +294,8 @@ internal fn ask<E>(limit: Int, below: fn(Int) -> Int fails E) -> Int fails E | B
   number
 }
 
-// The claims are written in terms of these definitions, which are never compiled.
+proof fn finished_walks_join(sampler: Sampler) {
+  require sampler.walker.at == sampler.graph.merged.table.size()
 
-internal spec fn Sampler.settled_edges(self) -> [Int] {
-  @graph.required_edges.map(number => Int(number)) + @walker.chosen.map(number => Int(number))
-}
-
-// The node's group is an anchor, or is at an end of an attached edge.
-internal spec fn Sampler.has_joined(self, node: Int) -> Bool {
-  0 <= node < @graph.merged.group_of.size
-    and @graph.merged.is_reached(@walker.chosen, @graph.merged.group_of[node])
-}
-
-// The node is joined, or else its group is the requested one.
-internal spec fn Sampler.puts_first(self, node: Int) -> Bool {
-  0 <= node < @graph.merged.group_of.size
-    and (@has_joined(node) or @walker.requested == @graph.merged.group_of[node])
-}
-
-spec fn Sampler.keeps_request_of(self, earlier: Sampler) -> Bool {
-  if earlier.walker.requested is some(group) {
-    @walker.requested == group or @graph.merged.is_reached(@walker.chosen, group)
-  }
+  claim sampler.graph.is_joined_by(sampler.walker.chosen)
 }

@@ -45,3 +45,14 @@ pub fn Sampler.restore(saved: [u8], graph: Graph) -> Sampler fails BadSave {
     history: proof_only([]),
   }
 }
+
+// Gives a restored sampler the history of the one that was saved. That only changes what proofs
+// read, so it does nothing as the program runs.
+internal fn Sampler.recall(edit self, saved: ProofOnly<Sampler>) {
+  proved require @is_level_with(saved)
+
+  claim identical(self, Sampler { ..old self, origin: saved.origin, history: saved.history })
+
+  @origin = proof_only(saved.origin)
+  @history = proof_only(saved.history)
+}
