@@ -129,6 +129,10 @@ fn Walker.with_order(take self, saved: SavedWalker) -> Walker? {
 
 // Crosses the walk's edges again. Each has to lead on from outside the trees, and close no loop.
 fn Walker.with_walk(take self, merged: Merged, edges: [Edge], saved: SavedWalker) -> Walker? {
+  proved require edges == merged.edges
+  proved require @has_true_marks(merged) and @path.size == 0 and @at == saved.start
+  proved require @chosen == saved.chosen
+
   for index, number in saved.walk {
     invariant @has_true_marks(merged) and @path.size == index
     invariant if index == 0 { @at == saved.start }
