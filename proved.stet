@@ -1,6 +1,9 @@
 // Rules about several calls, proved of functions that make those calls. Nothing imports this file.
 //
-// A list stands in for the caller's `below`. It may hold anything, and may run out.
+// A list stands in for the caller's `below`. It may hold anything, and may run out. Each function
+// here states a rule, and the helpers that they share are in proofs/runs.stet.
+
+part proofs/runs
 
 import ./exits { leaves }
 import ./graphs { Graph }
@@ -13,155 +16,7 @@ import ./spanning { Forest }
 // Every budget that a caller may give. It's not `run`'s own type, so that can't narrow these rules.
 pub type Budget = Int where it >= 0
 
-// This holds the limit that `below` was given. A list can run out at any move, so a claim about
-// this limit is about every move's.
-pub data OutOfNumbers { limit: Int }
-
-// Two samplers that are given the same numbers make the same forest, whatever their budgets are.
-pub fn budgets_agree(graph: Graph, numbers: [Int], budgets: [Budget], others: [Budget]) -> Bool {
-  claim if succeeds { result }
-
-  var one = Sampler.new(graph), other = Sampler.new(graph)
-  first = run_in_stages(edit one, budgets, numbers) else return true
-  second = run_in_stages(edit other, others, numbers) else return true
-  proof pausing_changes_nothing(one, other, numbers)
-  first == second
-}
-
-fn run_in_stages(edit paused: Sampler, budgets: [Budget], numbers: [Int]) -> Forest? {
-  proved require paused.numbers() == []
-
-  claim identical(paused.graph, old paused.graph)
-  claim paused.first_stage() == (old paused).first_stage()
-  claim if succeeds { paused.numbers().is_prefix_of(numbers) }
-  claim if succeeds and result is some(forest) { paused.has_made(forest) }
-
-  var used: Size = 0
-  for budget in budgets {
-    invariant paused.numbers() == numbers[..used]
-
-    if run_on(edit paused, budget, numbers, edit used) is some(forest) { return forest }
-  }
-
-  none
-}
-
-// A sampler that's saved and restored at every pause makes the same forest as one that never is.
-pub fn restoring_agrees(graph: Graph, numbers: [Int], budgets: [Budget], others: [Budget]) -> Bool {
-  claim if succeeds { result }
-
-  var one = Sampler.new(graph), other = Sampler.new(graph)
-  first = run_from_saves(edit one, budgets, numbers) else return true
-  second = run_in_stages(edit other, others, numbers) else return true
-  proof pausing_changes_nothing(one, other, numbers)
-  first == second
-}
-
-fn run_from_saves(edit paused: Sampler, budgets: [Budget], numbers: [Int]) -> Forest?
-    fails OutOfNumbers | BadNumber {
-  proved require paused.numbers() == []
-
-  claim identical(paused.graph, old paused.graph)
-  claim paused.first_stage() == (old paused).first_stage()
-  claim if succeeds { paused.numbers().is_prefix_of(numbers) }
-  claim if succeeds and result is some(forest) { paused.has_made(forest) }
-
-  var used: Size = 0
-  for budget in budgets {
-    invariant paused.numbers() == numbers[..used]
-
-    var restored = round_trip(paused)
-    restored.recall(proof_only(paused))
-    paused = restored
-    if run_on(edit paused, budget, numbers, edit used) is some(forest) { return forest }
-  }
-
-  none
-}
-
-// Two samplers in the same state, whatever requests led to it, are given the same numbers. They
-// pause at different places, and one is saved and restored at each. After the same number of steps,
-// they're in the same state again.
-pub fn stages_agree(
-  edit one: Sampler,
-  edit other: Sampler,
-  numbers: [Int],
-  budgets: [Budget],
-  others: [Budget],
-) {
-  proved require identical(one.graph, other.graph) and one.stage() == other.stage()
-
-  claim if succeeds and one.steps_since() == other.steps_since() { one.stage() == other.stage() }
-
-  // This starts both histories here.
-  one = round_trip(one)
-  other = round_trip(other)
-
-  _ = run_from_saves(edit one, budgets, numbers)
-  _ = run_in_stages(edit other, others, numbers)
-  prove if one.steps_since() == other.steps_since() { one.stage() == other.stage() } by {
-    same_steps_agree(one, other, numbers)
-  }
-}
-
-// They still are if both then request the same node, so this holds for any series of requests.
-pub fn requests_agree(edit one: Sampler, edit other: Sampler, node: Int) {
-  proved require identical(one.graph, other.graph) and one.stage() == other.stage()
-
-  claim one.stage() == other.stage()
-
-  one.request(node)
-  other.request(node)
-}
-
-// With no walk under way, a request's walk begins at the very next step.
-pub fn walk_begins_at_request(edit paused: Sampler, node: Int, numbers: [Int]) {
-  proved require paused.puts_first(node) and not paused.is_joined(node) and paused.walk() == []
-
-  spec merged = (old paused).graph.merged
-  claim if succeeds {
-    paused.walk().size == 1
-      and leaves(merged.edges[paused.walk()[0]], merged.group_of, merged.group_of[node])
-  }
-
-  spec before = paused
-  var used: Size = 0
-  _ = paused.run(1, limit => next_number(limit, numbers, edit used))
-  proof first_move_is_from(before, paused, node)
-}
-
-// A sampler's own save is never refused, and the restored sampler shows all that it did.
-pub fn round_trip(paused: Sampler) -> Sampler {
-  claim never panics
-  claim result.is_level_with(paused) and result.first_stage() == paused.stage()
-  claim result.numbers() == []
-  claim result.progress() == paused.progress() and result.is_done() == paused.is_done()
-  claim result.settled() == paused.settled() and result.walk() == paused.walk()
-
-  Sampler.restore(paused.save(), paused.graph) catch _ { panic("its own save was refused") }
-}
-
-// A save with any one byte changed is refused as damaged, whatever the graph.
-pub fn change_is_damage(paused: Sampler, at: Size, byte: u8, graph: Graph) -> Bool {
-  claim result
-
-  var saved = paused.save()
-  if at >= saved.size or saved[at] == byte { return true }
-  proof checksum_shows_change(saved, at, byte)
-  saved[at] = byte
-  _ = Sampler.restore(saved, graph) catch e { return e == :damaged }
-  false
-}
-
-// `run` claims `has_made` of each forest that it returns. From then on, it returns that forest
-// without asking for a number or changing anything.
-pub fn run_again(edit finished: Sampler, budget: Budget, forest: Forest) -> Forest? {
-  proved require finished.has_made(forest)
-
-  claim succeeds and result == forest and identical(finished, old finished)
-
-  finished.run(budget, limit => fail OutOfNumbers { limit })
-}
+// --- Steps and numbers ---
 
 // A sampler's history gains just the numbers that `below` returned, apart from one that it refuses.
 fn run_on(edit paused: Sampler, budget: Budget, numbers: [Int], edit used: Size) -> Forest?
@@ -222,8 +77,110 @@ pub fn ask_once(limit: Int, number: Int) -> Int {
   ask(limit, given => next_number(given, [number], edit used))
 }
 
-fn next_number(limit: Int, numbers: [Int], edit used: Size) -> Int fails OutOfNumbers {
-  number = numbers.get(used) else fail OutOfNumbers { limit }
-  used += 1
-  number
+// --- Pausing ---
+
+// Two samplers that are given the same numbers make the same forest, whatever their budgets are,
+// and whether or not the first is saved and restored at every pause.
+pub fn budgets_agree(
+  graph: Graph,
+  numbers: [Int],
+  budgets: [Budget],
+  others: [Budget],
+  restores: Bool,
+) -> Bool {
+  claim if succeeds { result }
+
+  var one = Sampler.new(graph), other = Sampler.new(graph)
+  first = run_in_stages(edit one, budgets, numbers, restores) else return true
+  second = run_in_stages(edit other, others, numbers, restores: false) else return true
+  proof pausing_changes_nothing(one, other, numbers)
+  first == second
+}
+
+// `run` claims `has_made` of each forest that it returns. From then on, it returns that forest
+// without asking for a number or changing anything.
+pub fn run_again(edit finished: Sampler, budget: Budget, forest: Forest) -> Forest? {
+  proved require finished.has_made(forest)
+
+  claim succeeds and result == forest and identical(finished, old finished)
+
+  finished.run(budget, limit => fail OutOfNumbers { limit })
+}
+
+// --- Requests ---
+
+// Two samplers in the same state, whatever requests led to it, are given the same numbers. They
+// pause at different places, and one is saved and restored at each. After the same number of steps,
+// they're in the same state again.
+pub fn stages_agree(
+  edit one: Sampler,
+  edit other: Sampler,
+  numbers: [Int],
+  budgets: [Budget],
+  others: [Budget],
+) {
+  proved require identical(one.graph, other.graph) and one.stage() == other.stage()
+
+  claim if succeeds and one.steps_since() == other.steps_since() { one.stage() == other.stage() }
+
+  // This starts both histories here.
+  one = round_trip(one)
+  other = round_trip(other)
+
+  _ = run_in_stages(edit one, budgets, numbers, restores: true)
+  _ = run_in_stages(edit other, others, numbers, restores: false)
+  prove if one.steps_since() == other.steps_since() { one.stage() == other.stage() } by {
+    same_steps_agree(one, other, numbers)
+  }
+}
+
+// They still are if both then request the same node, so this holds for any series of requests.
+pub fn requests_agree(edit one: Sampler, edit other: Sampler, node: Int) {
+  proved require identical(one.graph, other.graph) and one.stage() == other.stage()
+
+  claim one.stage() == other.stage()
+
+  one.request(node)
+  other.request(node)
+}
+
+// With no walk under way, a request's walk begins at the very next step.
+pub fn walk_begins_at_request(edit paused: Sampler, node: Int, numbers: [Int]) {
+  proved require paused.puts_first(node) and not paused.is_joined(node) and paused.walk() == []
+
+  spec merged = (old paused).graph.merged
+  claim if succeeds {
+    paused.walk().size == 1
+      and leaves(merged.edges[paused.walk()[0]], merged.group_of, merged.group_of[node])
+  }
+
+  spec before = paused
+  var used: Size = 0
+  _ = paused.run(1, limit => next_number(limit, numbers, edit used))
+  proof first_move_is_from(before, paused, node)
+}
+
+// --- Saves ---
+
+// A sampler's own save is never refused, and the restored sampler shows all that it did.
+pub fn round_trip(paused: Sampler) -> Sampler {
+  claim never panics
+  claim result.is_level_with(paused) and result.first_stage() == paused.stage()
+  claim result.numbers() == []
+  claim result.progress() == paused.progress() and result.is_done() == paused.is_done()
+  claim result.settled() == paused.settled() and result.walk() == paused.walk()
+
+  Sampler.restore(paused.save(), paused.graph) catch _ { panic("its own save was refused") }
+}
+
+// A save with any one byte changed is refused as damaged, whatever the graph.
+pub fn change_is_damage(paused: Sampler, at: Size, byte: u8, graph: Graph) -> Bool {
+  claim result
+
+  var saved = paused.save()
+  if at >= saved.size or saved[at] == byte { return true }
+  proof checksum_shows_change(saved, at, byte)
+  saved[at] = byte
+  _ = Sampler.restore(saved, graph) catch e { return e == :damaged }
+  false
 }
