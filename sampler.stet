@@ -15,7 +15,7 @@ import ./walker { Stage, Walker }
 // One sample in progress. All of its state is here, so a copy goes on just as the original would.
 pub type Sampler {
   pub readonly graph: Graph,
-  walker: Walker,
+  internal readonly walker: Walker,
   steps: Count,
   numbers_used: Count,
   // The forest, once a call has returned it.

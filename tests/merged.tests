@@ -1,6 +1,6 @@
-import ./exits { pick }
-import ./graphs { Graph }
-import ./wiring { Edge }
+import ../exits { pick, total_weight }
+import ../graphs { Graph }
+import ../wiring { Edge }
 
 // The edge that each number picks, from 0 up to the total weight.
 fn picks(graph: Graph, node: Size) -> List<Int> {

@@ -3,8 +3,10 @@
 
 import big { Nat }
 import random
-import ./tests/model { Small }
-import ./walker { Move }
+import ../graphs { Graph }
+import ../sampler { Sampler }
+import ../walker { Move }
+import ./model { Small }
 
 // The mass is proportional to the chance of being in this state, among those of the same step.
 data Branch { sampler: Sampler, mass: Nat }

@@ -1,4 +1,5 @@
-import ./wiring { Edge }
+import ../forest { Link, Place, PlainForest }
+import ../wiring { Edge, Wiring }
 
 fn grown(node_count: Size, ends: [(Int, Int)], roots: [Int] = []) -> PlainForest {
   wiring = Wiring.of(node_count, ends.map(((a, b)) => Edge { a, b })) else panic("a bad test graph")

@@ -1,9 +1,13 @@
 // These saves are forged, with a checksum and a fingerprint that are right.
 
+import crc
 import random
-import ./graphs { Graph }
-import ./sampler { Sampler }
-import ./tests/model { Small }
+import ../graphs { Graph }
+import ../sampler { Sampler }
+import ../saves { Detour, Save, fingerprint }
+import ./model { Small }
+
+const checksum_size = 8
 
 fn forged(graph: Graph, chosen: List<u32>, start: Size, walk: List<u32>) -> Save {
   fingerprint = fingerprint(graph.node_count(), graph.edges())
