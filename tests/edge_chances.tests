@@ -39,7 +39,7 @@ test "an edge's chance is its share of all the allowed forests" (small: Small) {
   expect_chances_of_model(small.graph() else return)
 }
 
-test "so it is in a mixed graph, and in a 3 by 3 grid with uneven weights" {
+test "an edge's chance is its share of the forests of a mixed graph, and of an uneven 3 by 3 grid" {
   expect_chances_of_model(Graph.new(model.mixed_node_count, model.mixed_edges()))
   expect_chances_of_model(Graph.new(9, model.grid(3, 3).map(e => Edge { ..e, weight: e.a + e.b })))
 }
@@ -112,7 +112,7 @@ test "an edge's chance is exact for weights of every size" (small: Small, bits: 
   expect_exact_chances(small, model.reweighted(graph.edges(), 1 << bits, seed))
 }
 
-test "so it is for weights that only just fit" (small: Small, seed: Int) {
+test "an edge's chance is exact for weights that only just fit" (small: Small, seed: Int) {
   graph = small.graph() else return
   expect_exact_chances(
     small,

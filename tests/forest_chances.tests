@@ -113,7 +113,7 @@ test "requests change no chance, even if they depend on what's seen" {
   expect_proportional(Graph.new(6, model.grid(2, 3)), 6, player)
 }
 
-test "nor do they in any small graph" (small: Small, player: Int) {
+test "requests change no chance in any small graph" (small: Small, player: Int) {
   set_time_limit(120s)
   expect_proportional(small.graph() else return, 4, player)
 }

@@ -159,7 +159,11 @@ test "no change to a real save does harm, even with its checksum mended" (
   }
 }
 
-test "nor does a change to one that holds a request" (small: Small, seed: Int, steps: u8) {
+test "no change to a real save that holds a request does harm" (
+  small: Small,
+  seed: Int,
+  steps: u8,
+) {
   graph = small.graph() else return
   var rng = random.new(seed), sampler = Sampler.new(graph)
   sampler.request(small.last_node)

@@ -154,7 +154,7 @@ test "a request waits for the walk that's under way to be attached" {
   expect_end(sampler, [1, 1, 0, 0, 0, 0], 19, [6, 1, 4, 5, 2, 3])
 }
 
-test "or to be erased, and then the usual order goes on where it left off" {
+test "a request waits for a walk to be erased, and then the usual order goes on where it left off" {
   var sampler = star_in_mid_walk()
   sampler.request(6)
   expect_end(sampler, [1, 0, 0, 0, 0, 0, 0, 0], 21, [4, 5, 0, 1, 2, 3])

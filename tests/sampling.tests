@@ -56,7 +56,7 @@ test "a path leads along the forest between any two nodes of a piece" (small: Sm
   }
 }
 
-test "so it does in a maze" (seed: Int, from: u8, to: u8) {
+test "a path leads along a maze between any two cells" (seed: Int, from: u8, to: u8) {
   graph = Graph.new(256, model.grid(16, 16))
   expect_path(graph, seeded(graph, seed), from, to)
 }
@@ -158,7 +158,7 @@ test "samplers that share a graph at the same time don't disturb each other" {
   expect parallel.map(seeds, seed => seeded(graph, seed)) == seeds.map(seed => seeded(graph, seed))
 }
 
-test "nor do copies of a finished sampler, which share its forest" {
+test "copies of a finished sampler share its forest at the same time without disturbing each other" {
   var rng = random.new(1), sampler = Sampler.new(Graph.new(400, model.grid(20, 20)))
   whole = sampler.run(1_000_000, limit => rng.below(limit)) else panic("it should have finished")
   forests = parallel.map(List.filled_by(32, budget => budget), budget => {

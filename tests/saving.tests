@@ -98,18 +98,18 @@ test "restoring after every step changes nothing but the roots" (small: Small, s
   expect_unaffected(graph, Graph.new(small.node_count(), small.edges(), [small.last_node]), seed)
 }
 
-test "nor does it in a maze" {
+test "restoring a maze after every step changes nothing but its root" {
   edges = model.grid(12, 12)
   expect_unaffected(Graph.new(144, edges), Graph.new(144, edges, roots: [143]), 1)
 }
 
-test "nor does it lose a request, or its place in the usual order" (small: Small, seed: Int) {
+test "restoring loses no request, and no place in the usual order" (small: Small, seed: Int) {
   graph = small.graph() else return
   rerooted = Graph.new(small.node_count(), small.edges(), [small.last_node])
   expect_unaffected(graph, rerooted, seed, model.drawn_requests(small.node_count(), 6, 3, ~seed))
 }
 
-test "nor does it in a maze, with requests" {
+test "restoring a maze after every step loses no request" {
   graph = Graph.new(144, model.grid(12, 12))
   expect_unaffected(graph, graph, 1, model.drawn_requests(144, 100, each(5, 40), 2))
 }
@@ -201,7 +201,7 @@ test "the first version's save of a ring is read" {
   expect ring_after(6).save() == saved
 }
 
-test "so is its save of a maze" {
+test "the first version's save of a maze is read" {
   saved = codec.from_hex(
     "26717e226e3749dc862c4b434bf4613682019df7fe521618406766653d3b3a13001902031a1c1d0519db0107e9"
       + "1829210048006f007000980099009a007400760078007900530054002e00560057007f008000a800cf00f600"
@@ -249,7 +249,7 @@ test "the save of a walk that's being attached out of its turn keeps its bytes, 
 }
 
 // The first version with requests wrote these. Never change them either.
-test "so is a save in which a request waits for another's walk" {
+test "an earlier version's save in which a request waits for another's walk is read" {
   var sampler = ring_with([3])
   _ = run_on(edit sampler, 1, [1])
   sampler.request(2)

@@ -137,22 +137,22 @@ test "the steps are the plain version's, whatever the weights and the budget" (
   expect_plain_steps(Graph.new(graph.node_count(), edges), seed, budget)
 }
 
-test "so they are in a maze, at small and large budgets" {
+test "a maze's steps are the plain version's, at small and large budgets" {
   graph = Graph.new(400, model.reweighted(model.grid(20, 20), 50_000, 1))
   expect_plain_steps(graph, 2, each(1, 2, 3, 64, 999, 1000, 1001))
 }
 
-test "so they are with requests" (small: Small, budget: Budget, seed: Int) {
+test "the steps are the plain version's with requests" (small: Small, budget: Budget, seed: Int) {
   graph = small.graph() else return
   expect_plain_steps(graph, seed, budget, model.drawn_requests(graph.node_count(), 6, 3, ~seed))
 }
 
-test "so they are in a maze, with requests that are close together or far apart" {
+test "a maze's steps are the plain version's, with requests that are close together or far apart" {
   graph = Graph.new(400, model.grid(20, 20))
   expect_plain_steps(graph, 2, each(1, 64), model.drawn_requests(400, 300, each(4, 30, 400), 3))
 }
 
-test "so they are where each node has hundreds of edges" {
+test "the steps are the plain version's where each node has hundreds of edges" {
   var rng = random.new(3)
   edges = List.filled_by(6000, number => Edge {
     a: rng.below(30),
