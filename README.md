@@ -237,7 +237,7 @@ Keep the file's checksum if you copy this. `restore` only checks the sampler's o
 - `total_edges` is the size of the finished forest, and looking is quick on a large graph (test/large_maze.stet).
 - A save keeps to its size, and the same steps and requests give the same bytes. One that's cut short or has extra bytes is refused as damaged. Saves from the first version are still read, and a sampler with no requests still writes the same bytes.
 - A save is restored on a graph that's built afresh, with any roots, and is refused on another graph. Graphs are told apart by a SHA-256 hash of their node count and edges.
-- The saving example refuses its file if any one byte is changed, removed or added, or if it's cut short, and leaves the file as it was (test/readme.sh).
+- The saving example refuses its file if any one byte is changed, removed or added, or if it's cut short, and leaves the file as it was (test/readme_saving.sh).
 - The rules of thumb for slow graphs, on small grids, and the tables' counts that are below 100 million (test/slow_mazes.stet). The larger counts and the times were measured by hand.
 - The wording of each refusal's message.
 - The edge chances are exact. That's tested against the list of all the trees, with weights right up to the limit, and against Cayley's formula at 100 nodes. `to_float` gives the nearest float, and `max_nodes` holds for every piece, and can be anything from 0 to 2^63 - 1.
