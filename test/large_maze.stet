@@ -1,12 +1,13 @@
 // Watches, saves, makes requests of and goes on running a 1000 by 1000 maze.
 
 import random
-import spanning { Edge, Forest, Graph, Sampler }
+import spanning { Forest, Graph, Sampler }
+import ../tests/helpers { Asked, grid }
 
 const side = 1000
 
 fn main() {
-  graph = Graph.new(side * side, doors())
+  graph = Graph.new(side * side, grid(side, side))
   watch_and_save(graph)
   request_last_node(graph)
   request_all_the_time(graph)
@@ -85,7 +86,6 @@ fn request_all_the_time(graph: Graph) {
 }
 
 type Game { sampler: Sampler, maze: Forest? = none }
-data AskedForNumber {}
 
 fn run_when_finished(graph: Graph) {
   var rng = random.new(1), sampler = Sampler.new(graph)
@@ -96,7 +96,7 @@ fn run_when_finished(graph: Graph) {
 
   var restored = Sampler.restore(sampler.save(), graph)
   restored.request(0)
-  _ = restored.run(0, _ => fail AskedForNumber {})
+  _ = restored.run(0, limit => fail Asked { limit })
   expect_quick_frames(restored, first)
 }
 
@@ -106,7 +106,7 @@ fn expect_quick_frames(sampler: Sampler, first: Forest) {
   for budget in [1000, 0] {
     for _ in 0..600 {
       start = Clock.monotonic()
-      game.maze = game.sampler.run(budget, _ => fail AskedForNumber {})
+      game.maze = game.sampler.run(budget, limit => fail Asked { limit })
       time += Clock.monotonic() - start
       if time > 1s { panic("running a finished sampler should take no time") }
       if game.maze?.edges != first.edges { panic("the maze's edges changed") }
@@ -118,14 +118,4 @@ fn expect_quick_frames(sampler: Sampler, first: Forest) {
   Console.print("1200 runs of a finished sampler in {time}")
   if game.sampler.progress() != sampler.progress() { panic("the counts changed") }
   if game.sampler.save() != sampler.save() { panic("the save changed") }
-}
-
-fn doors() -> List<Edge> {
-  var edges = List<Edge>()
-  for node in 0..side * side {
-    if node % side > 0 { edges.push(Edge { a: node - 1, b: node }) }
-    if node >= side { edges.push(Edge { a: node - side, b: node }) }
-  }
-
-  edges
 }

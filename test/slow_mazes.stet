@@ -2,18 +2,19 @@
 
 import io
 import random
-import spanning { Edge, Graph, Sampler }
+import spanning { Graph, Sampler }
+import ../tests/helpers { grid }
 
 fn main() {
-  expect_steps(grid(100, 100), 96_662)
-  expect_steps(grid(100, 100, heavy: 100), 153_380)
-  expect_steps(grid(100, 100, heavy: 10_000), 5_138_610)
-  expect_steps(grid(1000, 1000, heavy: 100), 30_620_556)
+  expect_steps(maze(100, 100), 96_662)
+  expect_steps(maze(100, 100, heavy: 100), 153_380)
+  expect_steps(maze(100, 100, heavy: 10_000), 5_138_610)
+  expect_steps(maze(1000, 1000, heavy: 100), 30_620_556)
   expect_cost_of_heavy_doors()
 
-  expect_steps(grid(316, 316), 1_486_262)
-  expect_steps(grid(10, 10_000), 68_848_380)
-  expect_steps(grid(1000, 1000), 33_889_602)
+  expect_steps(maze(316, 316), 1_486_262)
+  expect_steps(maze(10, 10_000), 68_848_380)
+  expect_steps(maze(1000, 1000), 33_889_602)
   expect_cost_of_length()
 }
 
@@ -21,10 +22,10 @@ fn main() {
 fn expect_cost_of_heavy_doors() {
   (least, most) = (2, 10)
   for side in [20, 40] {
-    plain = mean_steps(grid(side, side))
+    plain = mean_steps(maze(side, side))
     for gap in [31, 101, 301] {
       for heavy in [1000, 4000] {
-        graph = grid(side, side, heavy, gap)
+        graph = maze(side, side, heavy, gap)
         added = mean_steps(graph) - plain
         weight = heavy * graph.edges().size.ceil_div(gap)
         if not least * weight <= added <= most * weight {
@@ -42,7 +43,7 @@ fn expect_cost_of_length() {
   for length in [200, 600] {
     expected = factor * length * length
     for width in [2, 3, 10] {
-      for graph in [grid(width, length), grid(length, width)] {
+      for graph in [maze(width, length), maze(length, width)] {
         taken = mean_steps(graph)
         if not expected / 2 <= taken <= expected * 3 / 2 {
           panic("a maze of {length} by {width} took {taken} steps")
@@ -73,13 +74,8 @@ fn steps(graph: Graph, seed: Int) -> Int {
 }
 
 // Edges 0, `gap`, 2 * `gap` and so on have the weight `heavy`.
-fn grid(rows: Size, columns: Size, heavy: Int = 1, gap: Size = 101) -> Graph {
-  var edges = List<Edge>()
-  for node in 0..rows * columns {
-    if node % columns > 0 { edges.push(Edge { a: node - 1, b: node }) }
-    if node >= columns { edges.push(Edge { a: node - columns, b: node }) }
-  }
-
+fn maze(rows: Size, columns: Size, heavy: Int = 1, gap: Size = 101) -> Graph {
+  var edges = grid(rows, columns)
   for number in 0..edges.size by gap { edges[number].weight = heavy }
 
   Graph.new(rows * columns, edges)

@@ -1,5 +1,6 @@
 import big { Integer, Nat }
 import spanning { Chance, Edge, Graph, PieceTooLarge }
+import ./helpers { complete, grid, reweighted }
 import ./model { Bits, Limit, Small }
 
 fn shown(graph: Graph) -> List<Text> { spanning.edge_chances(graph).map(chance => "{chance}") }
@@ -41,7 +42,7 @@ test "an edge's chance is its share of all the allowed forests" (small: Small) {
 
 test "an edge's chance is its share of the forests of a mixed graph, and of an uneven 3 by 3 grid" {
   expect_chances_of_model(Graph.new(model.mixed_node_count, model.mixed_edges()))
-  expect_chances_of_model(Graph.new(9, model.grid(3, 3).map(e => Edge { ..e, weight: e.a + e.b })))
+  expect_chances_of_model(Graph.new(9, grid(3, 3).map(e => Edge { ..e, weight: e.a + e.b })))
 }
 
 test "weights that are far apart lose nothing" {
@@ -56,11 +57,7 @@ test "weights that are far apart lose nothing" {
 }
 
 test "each edge of a complete graph of 30 nodes has a chance of 2 in 30" {
-  var edges = List<Edge>()
-  for a in 0..30 {
-    for b in 0..a { edges.push(Edge { a, b }) }
-  }
-
+  edges = complete(List.filled(30, 1))
   expect shown(Graph.new(30, edges)) == List<Text>.filled(435, "1/15")
 }
 
@@ -109,7 +106,7 @@ fn expect_exact_chances(small: Small, edges: [Edge]) {
 
 test "an edge's chance is exact for weights of every size" (small: Small, bits: Bits, seed: Int) {
   graph = small.graph() else return
-  expect_exact_chances(small, model.reweighted(graph.edges(), 1 << bits, seed))
+  expect_exact_chances(small, reweighted(graph.edges(), 1 << bits, seed))
 }
 
 test "an edge's chance is exact for weights that only just fit" (small: Small, seed: Int) {
@@ -121,7 +118,7 @@ test "an edge's chance is exact for weights that only just fit" (small: Small, s
 }
 
 test "a fraction whose parts are too large for floats still gives the nearest float" {
-  graph = Graph.new(36, model.reweighted(model.grid(6, 6), 1 << 58, 1))
+  graph = Graph.new(36, reweighted(grid(6, 6), 1 << 58, 1))
   for chance in spanning.edge_chances(graph) {
     expect chance.denominator.bit_length() > 1024
     expect_nearest_float(chance)
@@ -131,7 +128,7 @@ test "a fraction whose parts are too large for floats still gives the nearest fl
 test "the chances of a complete graph of 100 nodes follow Cayley's formula" {
   set_time_limit(120s)
   sizes = List.filled_by(100, node => 1 + node * 37 % 101)
-  edges = model.complete(sizes)
+  edges = complete(sizes)
   chances = spanning.edge_chances(Graph.new(100, edges))
   for number, edge in edges {
     expect is_share(chances[number], nat(sizes[edge.a] + sizes[edge.b]), nat(sizes.sum()))
@@ -139,7 +136,7 @@ test "the chances of a complete graph of 100 nodes follow Cayley's formula" {
 }
 
 test "max_nodes limits each piece, once its required edges have been merged" {
-  line = model.grid(101, 1)
+  line = grid(1, 101)
   expect spanning.edge_chances(Graph.new(101, line)) fails PieceTooLarge {
     nodes: 101,
     max_nodes: 100,
@@ -159,7 +156,7 @@ test "a max_nodes of 0 allows only a graph with no nodes" {
 }
 
 test "max_nodes can be raised" {
-  chances = spanning.edge_chances(Graph.new(101, model.grid(101, 1)), max_nodes: 101)
+  chances = spanning.edge_chances(Graph.new(101, grid(1, 101)), max_nodes: 101)
   expect chances.map(chance => "{chance}") == List<Text>.filled(100, "1")
 }
 

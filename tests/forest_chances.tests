@@ -6,6 +6,7 @@ import random
 import ../graphs { Graph }
 import ../sampler { Sampler }
 import ../walker { Move }
+import ./helpers { Asked, grid }
 import ./model { Small }
 
 // The mass is proportional to the chance of being in this state, among those of the same step.
@@ -13,8 +14,6 @@ data Branch { sampler: Sampler, mass: Nat }
 
 // Runs that agree on this have the same future, so they're followed as one.
 data State { at: Size, path: List<Move>, chosen: List<u32>, turn: Size, requested: Size? }
-
-data Asked { limit: Int }
 
 fn nat(n: Int) -> Nat { Nat.from_u64(u64(n)) }
 
@@ -96,8 +95,8 @@ test "a forest's chance is exactly proportional to its weights, in a mixed graph
   expect_proportional(Graph.new(model.mixed_node_count, model.mixed_edges()), 10)
 }
 
-test "the 15 mazes of a 2 by 3 grid are exactly as likely as each other" {
-  edges = model.grid(2, 3)
+test "the 15 mazes of a 3 by 2 grid are exactly as likely as each other" {
+  edges = grid(3, 2)
   expect model.all_forests(6, edges).size == 15
   expect_proportional(Graph.new(6, edges), 10)
 }
@@ -110,7 +109,7 @@ test "a forest's chance is exactly proportional to its weights" (small: Small) {
 test "requests change no chance, even if they depend on what's seen" {
   player = each(0..5)
   expect_proportional(Graph.new(model.mixed_node_count, model.mixed_edges()), 6, player)
-  expect_proportional(Graph.new(6, model.grid(2, 3)), 6, player)
+  expect_proportional(Graph.new(6, grid(3, 2)), 6, player)
 }
 
 test "requests change no chance in any small graph" (small: Small, player: Int) {

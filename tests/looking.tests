@@ -1,5 +1,6 @@
 import random
 import spanning { BadNumber, Edge, Graph, Progress, Sampler }
+import ./helpers { Asked }
 import ./model { Small, View, run_on, view }
 
 fn ring_view(steps: Size, numbers_used: Size, settled: List<Int>, walk: List<Int>) -> View {
@@ -32,13 +33,11 @@ test "a sampler shows its counts, its settled edges and its walk after each step
   expect sampler.settled(after: each(3, 10, Int.max_value())) == []
 }
 
-data OutOfNumbers {}
-
 test "a step that fails isn't counted, and nor is its number" {
   var sampler = Sampler.new(Graph.new(4, model.ring_edges()))
   expect run_on(edit sampler, 9, [3, 0, 3, 2]) fails BadNumber { number: 2, limit: 2 }
   expect view(sampler) == ring_view(4, 3, [0], [2])
-  expect sampler.run(9, _ => fail OutOfNumbers {}) fails OutOfNumbers {}
+  expect sampler.run(9, limit => fail Asked { limit }) fails Asked { limit: 2 }
   expect view(sampler) == ring_view(4, 3, [0], [2])
 }
 

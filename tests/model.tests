@@ -76,16 +76,6 @@ pub fn is_allowed(node_count: Size, edges: [Edge], numbers: [Int]) -> Bool {
   })
 }
 
-pub fn grid(width: Size, height: Size) -> List<Edge> {
-  var edges = List<Edge>()
-  for node in 0..width * height {
-    if node % width > 0 { edges.push(Edge { a: node - 1, b: node }) }
-    if node >= width { edges.push(Edge { a: node - width, b: node }) }
-  }
-
-  edges
-}
-
 // A budget or a `max_nodes` of any magnitude, from 0 to the largest Int.
 pub data Limit { bits: u64, shift: u8 }
 
@@ -94,27 +84,11 @@ pub fn Limit.value(self) -> Int { Int(~@bits >> (1 + @shift % 63)) }
 // Ten weights of this many bits still add up to an Int.
 pub type Bits = Int where 0 <= it <= 58
 
-pub fn reweighted(edges: [Edge], heaviest: Int, seed: Int) -> List<Edge> {
-  var rng = random.new(seed)
-  edges.map(edge => Edge { ..edge, weight: rng.between(1, heaviest) })
-}
-
 // With these weights, a few edges often add up to just under 2^63, to exactly that, or to more.
 pub fn near_the_limit(edges: [Edge], seed: Int) -> List<Edge> {
   weights = [1, 1 << 61, (1 << 62) - 1, 1 << 62, Int.max_value()]
   var rng = random.new(seed)
   edges.map(edge => Edge { ..edge, weight: weights[rng.below(weights.size)] })
-}
-
-// A complete graph in which an edge's weight is the product of its ends' sizes. By the weighted
-// form of Cayley's formula, an edge's chance is then its ends' share of all the sizes.
-pub fn complete(sizes: [Int]) -> List<Edge> {
-  var edges = List<Edge>()
-  for a, size in sizes {
-    for b in 0..a { edges.push(Edge { a, b, weight: size * sizes[b] }) }
-  }
-
-  edges
 }
 
 // Every allowed forest, found by trying each set of edges, with the product of its weights.

@@ -1,6 +1,7 @@
 import parallel
 import random
 import spanning { BadNumber, Edge, Forest, Graph, PlainForest, Sampler }
+import ./helpers { Asked, complete, grid }
 import ./model { Limit, Small }
 
 fn seeded(graph: Graph, seed: Int) -> Forest {
@@ -57,7 +58,7 @@ test "a path leads along the forest between any two nodes of a piece" (small: Sm
 }
 
 test "a path leads along a maze between any two cells" (seed: Int, from: u8, to: u8) {
-  graph = Graph.new(256, model.grid(16, 16))
+  graph = Graph.new(256, grid(16, 16))
   expect_path(graph, seeded(graph, seed), from, to)
 }
 
@@ -114,7 +115,7 @@ test "pausing never changes the result" (small: Small, seed: Int, budgets: List<
 }
 
 test "a maze made one step at a time is the same maze, and so is a paused copy's" {
-  graph = Graph.new(400, model.grid(20, 20))
+  graph = Graph.new(400, grid(20, 20))
   var rng = random.new(7), sampler = Sampler.new(graph)
   expect sampler.run(500, limit => rng.below(limit)) is none
 
@@ -153,13 +154,13 @@ test "a plain forest can be a constant or a pattern, and can name a method" {
 }
 
 test "samplers that share a graph at the same time don't disturb each other" {
-  graph = Graph.new(400, model.grid(20, 20))
+  graph = Graph.new(400, grid(20, 20))
   seeds = List.filled_by(32, seed => seed)
   expect parallel.map(seeds, seed => seeded(graph, seed)) == seeds.map(seed => seeded(graph, seed))
 }
 
 test "copies of a finished sampler share its forest at the same time without disturbing each other" {
-  var rng = random.new(1), sampler = Sampler.new(Graph.new(400, model.grid(20, 20)))
+  var rng = random.new(1), sampler = Sampler.new(Graph.new(400, grid(20, 20)))
   whole = sampler.run(1_000_000, limit => rng.below(limit)) else panic("it should have finished")
   forests = parallel.map(List.filled_by(32, budget => budget), budget => {
     var own = copy sampler
@@ -201,20 +202,18 @@ test "the budget ends a walk that would never arrive" {
   expect sampler.run(1000, _ => 0) is none
 }
 
-data OutOfNumbers {}
-
 test "a sampler resumes after a bad number, or after its numbers run out" (seed: Int) {
-  graph = Graph.new(9, model.grid(3, 3))
+  graph = Graph.new(9, grid(3, 3))
   var rng = random.new(seed), sampler = Sampler.new(graph)
   expect sampler.run(9, _ => -1) fails BadNumber { number: -1, limit: 2 }
   expect sampler.run(9, limit => limit) fails BadNumber { number: 2, limit: 2 }
   while not sampler.is_done() {
     var left = 2
     _ = sampler.run(1000, limit => {
-      if left == 0 { fail OutOfNumbers {} }
+      if left == 0 { fail Asked { limit } }
       left -= 1
       rng.below(limit)
-    }) catch OutOfNumbers(_) {
+    }) catch Asked(_) {
       continue
     }
   }
@@ -254,7 +253,7 @@ test "seeded samples come up about as often as their weights say" {
 
 test "in a large complete graph, each node gets about as many edges as Cayley's formula says" {
   sizes = List.filled_by(100, node => 100 + 30 * node)
-  edges = model.complete(sizes)
+  edges = complete(sizes)
   graph = Graph.new(100, edges)
   samples = 1000
   var rng = random.new(1), counts = List.filled(100, 0)

@@ -1,6 +1,7 @@
 import codec
 import random
 import spanning { BadNumber, BadSave, Edge, Graph, Sampler }
+import ./helpers { grid }
 import ./model { Request, Small, ring_with, run_on, view }
 
 const ring_numbers: List<Int> = [3, 0, 3, 1]
@@ -99,7 +100,7 @@ test "restoring after every step changes nothing but the roots" (small: Small, s
 }
 
 test "restoring a maze after every step changes nothing but its root" {
-  edges = model.grid(12, 12)
+  edges = grid(12, 12)
   expect_unaffected(Graph.new(144, edges), Graph.new(144, edges, roots: [143]), 1)
 }
 
@@ -110,7 +111,7 @@ test "restoring loses no request, and no place in the usual order" (small: Small
 }
 
 test "restoring a maze after every step loses no request" {
-  graph = Graph.new(144, model.grid(12, 12))
+  graph = Graph.new(144, grid(12, 12))
   expect_unaffected(graph, graph, 1, model.drawn_requests(144, 100, each(5, 40), 2))
 }
 
@@ -208,7 +209,7 @@ test "the first version's save of a maze is read" {
       + "1d011c011a01400167018e01b501dc01db010102280227024d02740275027602500252027a02790219f40158"
       + "20dc2e5b2019094f14a4107ebb868d5e25d6e42c90a22f17b6e9faed938b5fa252"
   ) else panic("it's hex")
-  graph = Graph.new(400, model.grid(20, 20))
+  graph = Graph.new(400, grid(20, 20))
   var rng = random.new(7), sampler = Sampler.new(graph)
   _ = sampler.run(500, limit => rng.below(limit))
   expect view(Sampler.restore(saved, graph)) == view(sampler)

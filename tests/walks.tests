@@ -3,6 +3,7 @@
 
 import random
 import spanning { Edge, Graph, Progress, Sampler }
+import ./helpers { grid, reweighted }
 import ./model { Bits, Request, Small }
 
 // `limits` has the limit that each step's number was drawn below, or none if it needed no number.
@@ -133,12 +134,12 @@ test "the steps are the plain version's, whatever the weights and the budget" (
   seed: Int,
 ) {
   graph = small.graph() else return
-  edges = model.reweighted(graph.edges(), 1 << bits, seed)
+  edges = reweighted(graph.edges(), 1 << bits, seed)
   expect_plain_steps(Graph.new(graph.node_count(), edges), seed, budget)
 }
 
 test "a maze's steps are the plain version's, at small and large budgets" {
-  graph = Graph.new(400, model.reweighted(model.grid(20, 20), 50_000, 1))
+  graph = Graph.new(400, reweighted(grid(20, 20), 50_000, 1))
   expect_plain_steps(graph, 2, each(1, 2, 3, 64, 999, 1000, 1001))
 }
 
@@ -148,7 +149,7 @@ test "the steps are the plain version's with requests" (small: Small, budget: Bu
 }
 
 test "a maze's steps are the plain version's, with requests that are close together or far apart" {
-  graph = Graph.new(400, model.grid(20, 20))
+  graph = Graph.new(400, grid(20, 20))
   expect_plain_steps(graph, 2, each(1, 64), model.drawn_requests(400, 300, each(4, 30, 400), 3))
 }
 
@@ -160,7 +161,7 @@ test "the steps are the plain version's where each node has hundreds of edges" {
     rule: if number < 3 { :required } else if number % 10 == 0 { :banned } else { :optional },
   })
 
-  expect_plain_steps(Graph.new(30, model.reweighted(edges, each(1, 1 << 20, 1 << 45), 4)), 5, 7)
+  expect_plain_steps(Graph.new(30, reweighted(edges, each(1, 1 << 20, 1 << 45), 4)), 5, 7)
 }
 
 test "each of 300 parallel edges is picked by as many numbers as its weight" {
