@@ -1,7 +1,7 @@
 import big { Integer, Nat }
 import spanning { Chance, Edge, Graph, PieceTooLarge }
 import ./helpers { complete, grid, reweighted }
-import ./model { Bits, Limit, Small }
+import ./model { Bits, Limit, Small, nat }
 
 fn shown(graph: Graph) -> List<Text> { spanning.edge_chances(graph).map(chance => "{chance}") }
 
@@ -23,45 +23,6 @@ test "required edges and bridges are certain, and banned edges and self-loops ar
     Edge { a: 2, b: 2 },
   ])) == ["1", "0", "1", "0", "0"]
 }
-
-fn expect_chances_of_model(graph: Graph) {
-  products = model.all_forests(graph.node_count(), graph.edges())
-  total = products.values().sum()
-  found = spanning.edge_chances(graph)
-  expect found.size == graph.edges().size
-  for number, chance in found {
-    share = products.map((edges, product) => if edges.has(number) { product } else { 0 }).sum()
-    expect chance.numerator == Nat.from_u64(u64(share / share.gcd(total)))
-    expect chance.denominator == Nat.from_u64(u64(total / share.gcd(total)))
-  }
-}
-
-test "an edge's chance is its share of all the allowed forests" (small: Small) {
-  expect_chances_of_model(small.graph() else return)
-}
-
-test "an edge's chance is its share of the forests of a mixed graph, and of an uneven 3 by 3 grid" {
-  expect_chances_of_model(Graph.new(model.mixed_node_count, model.mixed_edges()))
-  expect_chances_of_model(Graph.new(9, grid(3, 3).map(e => Edge { ..e, weight: e.a + e.b })))
-}
-
-test "weights that are far apart lose nothing" {
-  heavy = 1_000_000_000_000_000_000
-  edges = [
-    Edge { a: 0, b: 1 },
-    Edge { a: 1, b: 2, weight: heavy },
-    Edge { a: 2, b: 0, weight: heavy },
-  ]
-  expect shown(Graph.new(3, edges))[..2]
-    == ["1/500000000000000001", "1000000000000000001/1000000000000000002"]
-}
-
-test "each edge of a complete graph of 30 nodes has a chance of 2 in 30" {
-  edges = complete(List.filled(30, 1))
-  expect shown(Graph.new(30, edges)) == List<Text>.filled(435, "1/15")
-}
-
-fn nat(n: Int) -> Nat { Nat.from_u64(u64(n)) }
 
 fn product(numbers: [Int]) -> Nat {
   var result = nat(1)
@@ -89,32 +50,59 @@ fn expect_nearest_float(chance: Chance) {
   expect scaled(bits + 1).add(scaled(bits)).mul(chance.denominator).compare(doubled) >= 0
 }
 
-// `edges` are the small graph's own, with other weights.
-fn expect_exact_chances(small: Small, edges: [Edge]) {
+// The forests are listed with even weights, since the products of the real ones may not fit an Int.
+fn expect_exact_chances(graph: Graph) {
+  edges = graph.edges()
   var shares = List.filled(edges.size, Nat.zero()), total = Nat.zero()
-  for numbers, _ in model.all_forests(small.node_count(), small.edges()) {
+  for numbers, _ in model.all_forests(graph.node_count(), edges.map(e => Edge { ..e, weight: 1 })) {
     weight = product(numbers.map(number => edges[number].weight))
     total = total.add(weight)
     for number in numbers { shares[number] = shares[number].add(weight) }
   }
 
-  for number, chance in spanning.edge_chances(Graph.new(small.node_count(), edges)) {
+  chances = spanning.edge_chances(graph)
+  expect chances.size == edges.size
+  for number, chance in chances {
     expect is_share(chance, shares[number], total)
     expect_nearest_float(chance)
   }
 }
 
+test "an edge's chance is its share of all the allowed forests" (small: Small) {
+  expect_exact_chances(small.graph() else return)
+}
+
+test "an edge's chance is its share of the forests of a mixed graph, and of an uneven 3 by 3 grid" {
+  expect_exact_chances(Graph.new(model.mixed_node_count, model.mixed_edges()))
+  expect_exact_chances(Graph.new(9, grid(3, 3).map(e => Edge { ..e, weight: e.a + e.b })))
+}
+
+test "weights that are far apart lose nothing" {
+  heavy = 1_000_000_000_000_000_000
+  edges = [
+    Edge { a: 0, b: 1 },
+    Edge { a: 1, b: 2, weight: heavy },
+    Edge { a: 2, b: 0, weight: heavy },
+  ]
+  expect shown(Graph.new(3, edges))[..2]
+    == ["1/500000000000000001", "1000000000000000001/1000000000000000002"]
+}
+
+test "each edge of a complete graph of 30 nodes has a chance of 2 in 30" {
+  edges = complete(List.filled(30, 1))
+  expect shown(Graph.new(30, edges)) == List<Text>.filled(435, "1/15")
+}
+
 test "an edge's chance is exact for weights of every size" (small: Small, bits: Bits, seed: Int) {
   graph = small.graph() else return
-  expect_exact_chances(small, reweighted(graph.edges(), 1 << bits, seed))
+  expect_exact_chances(Graph.new(graph.node_count(), reweighted(graph.edges(), 1 << bits, seed)))
 }
 
 test "an edge's chance is exact for weights that only just fit" (small: Small, seed: Int) {
   graph = small.graph() else return
-  expect_exact_chances(
-    small,
-    model.near_the_limit(graph.edges(), seed),
-  ) catch :weights_too_high(_) {}
+  edges = model.near_the_limit(graph.edges(), seed)
+  heavy = Graph.new(graph.node_count(), edges) catch :weights_too_high(_) { return }
+  expect_exact_chances(heavy)
 }
 
 test "a fraction whose parts are too large for floats still gives the nearest float" {
@@ -162,14 +150,14 @@ test "max_nodes can be raised" {
 
 test "the largest max_nodes is as good as no limit" {
   max_nodes: Int = each(Int.max_value(), (1 << 56) + 1)
-  chances = spanning.edge_chances(Graph.new(4, model.ring_edges()), max_nodes)
+  chances = spanning.edge_chances(model.ring(), max_nodes)
   expect chances.map(chance => "{chance}") == ["1", "6/7", "4/7", "4/7", "0"]
 }
 
 test "max_nodes holds for every piece, wherever it is in the graph" (small: Small) {
   graph = small.graph() else return
   pieces = model.piece_labels(small.node_count(), small.edges())
-  groups = model.labels(small.node_count(), small.edges().filter(edge => edge.rule == :required))
+  groups = model.group_labels(small.node_count(), small.edges())
   sizes = pieces.map(piece => Set.of(groups).count(group => pieces[group] == piece))
   largest = sizes.max() else panic("the graph has a node")
   expect spanning.edge_chances(graph, max_nodes: largest) succeeds

@@ -7,15 +7,13 @@ import ../graphs { Graph }
 import ../sampler { Sampler }
 import ../walker { Move }
 import ./helpers { Asked, grid }
-import ./model { Small }
+import ./model { Small, nat }
 
 // The mass is proportional to the chance of being in this state, among those of the same step.
 data Branch { sampler: Sampler, mass: Nat }
 
 // Runs that agree on this have the same future, so they're followed as one.
 data State { at: Size, path: List<Move>, chosen: List<u32>, turn: Size, requested: Size? }
-
-fn nat(n: Int) -> Nat { Nat.from_u64(u64(n)) }
 
 fn ways_forward(sampler: Sampler) -> Int {
   var probe = copy sampler

@@ -69,7 +69,7 @@ test "no short lists of edges lead to a bad forest" {
 
 test "a forged save that breaks the graph's rules is damaged" {
   // The groups are nodes 0 and 1, which is the anchor, then node 2, and then node 3.
-  ring = Graph.new(4, model.ring_edges())
+  ring = model.ring()
   expect expect_harmless(forged(ring, [], 1, [2, 3]).encode(), ring)
   for save in [
     forged(ring, [0], 0, []),                // A required edge is chosen.
@@ -91,7 +91,7 @@ test "a forged save that breaks the graph's rules is damaged" {
 }
 
 test "no detour leads to a bad forest" {
-  graph = Graph.new(4, model.ring_edges())
+  graph = model.ring()
   var accepted = 0
   for numbers in all_lists(3, 4) {
     for cut in 0..=numbers.size {
@@ -111,7 +111,7 @@ test "no detour leads to a bad forest" {
 }
 
 test "a forged detour that the algorithm can't go on from is damaged" {
-  ring = Graph.new(4, model.ring_edges())
+  ring = model.ring()
   expect expect_harmless(forged(ring, [], 2, []).encode(Detour { turn: 1, requested: 2 }), ring)
   for (start, detour) in [
     (0, Detour { turn: 0, requested: 0 }),        // The requested group is joined.
@@ -126,7 +126,7 @@ test "a forged detour that the algorithm can't go on from is damaged" {
 }
 
 test "forged counts stop at the largest Int" {
-  ring = Graph.new(4, model.ring_edges())
+  ring = model.ring()
   count = Int.max_value() - each(0, 1, 2)
   save = Save { ..forged(ring, [], 0, []), steps: count, numbers_used: count }
   expect expect_harmless(save.encode(), ring)
@@ -137,6 +137,28 @@ test "forged counts stop at the largest Int" {
   expect sampler.progress().numbers_used == Int.max_value()
 }
 
+// Lengthens the sampler's save, cuts it and changes its bytes, and mends the checksum each time.
+fn expect_changes_harmless(sampler: Sampler, edit rng: random.Rng) {
+  saved = sampler.save()
+  body = saved[checksum_size..]
+  expect expect_harmless(with_checksum(body), sampler.graph)
+  expect Save.decode(with_checksum(body + [0])) is none
+
+  // Cutting off just a detour leaves the bytes of another save.
+  (save, _) = Save.decode(saved) else panic("it's a real save")
+  for at in 0..body.size {
+    cut = with_checksum(body[..at])
+    expect (Save.decode(cut) is not none) == (cut == save.encode())
+    _ = expect_harmless(cut, sampler.graph)
+
+    var changed = copy body
+    for byte in [u8(rng.below(10)), u8(rng.below(256))] {
+      changed[at] = byte
+      _ = expect_harmless(with_checksum(changed), sampler.graph)
+    }
+  }
+}
+
 test "no change to a real save does harm, even with its checksum mended" (
   small: Small,
   seed: Int,
@@ -145,18 +167,8 @@ test "no change to a real save does harm, even with its checksum mended" (
   graph = small.graph() else return
   var rng = random.new(seed), sampler = Sampler.new(graph)
   _ = sampler.run(steps % 16, limit => rng.below(limit))
-  body = sampler.save()[checksum_size..]
-  expect expect_harmless(with_checksum(body), graph)
-  expect Save.decode(with_checksum(body + [0])) is none
-  for at in 0..body.size {
-    expect Save.decode(with_checksum(body[..at])) is none
-
-    var changed = copy body
-    for byte in [u8(rng.below(10)), u8(rng.below(256))] {
-      changed[at] = byte
-      _ = expect_harmless(with_checksum(changed), graph)
-    }
-  }
+  expect Save.decode(sampler.save()) is some((_, none))
+  expect_changes_harmless(sampler, edit rng)
 }
 
 test "no change to a real save that holds a request does harm" (
@@ -169,16 +181,5 @@ test "no change to a real save that holds a request does harm" (
   sampler.request(small.last_node)
   _ = sampler.run(steps % 8, limit => rng.below(limit))
   sampler.request(rng.below(small.node_count()))
-  body = sampler.save()[checksum_size..]
-  expect expect_harmless(with_checksum(body), graph)
-  expect Save.decode(with_checksum(body + [0])) is none
-  for at in 0..body.size {
-    _ = expect_harmless(with_checksum(body[..at]), graph)
-
-    var changed = copy body
-    for byte in [u8(rng.below(10)), u8(rng.below(256))] {
-      changed[at] = byte
-      _ = expect_harmless(with_checksum(changed), graph)
-    }
-  }
+  expect_changes_harmless(sampler, edit rng)
 }

@@ -93,7 +93,7 @@ test "weights are refused just when they're too high, for a reason that's true a
   if small.graph() is none { return }
   edges = model.near_the_limit(small.edges(), seed)
   alone = model.labels(small.node_count(), [])
-  groups = model.labels(small.node_count(), edges.filter(edge => edge.rule == :required))
+  groups = model.group_labels(small.node_count(), edges)
   _ = Graph.new(small.node_count(), edges) catch :weights_too_high(node) {
     counted = if message(:weights_too_high(node)).contains("required edges") {
       groups

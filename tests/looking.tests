@@ -21,7 +21,7 @@ test "a sampler shows its counts, its settled edges and its walk after each step
     ring_view(8, 4, [0, 3, 2], []),
   ]
 
-  var sampler = Sampler.new(Graph.new(4, model.ring_edges()))
+  var sampler = Sampler.new(model.ring())
   for step, expected in views {
     expect view(sampler) == expected
     expect (run_on(edit sampler, 1, [3, 0, 3, 1]) is none) == (step < 8)
@@ -34,7 +34,7 @@ test "a sampler shows its counts, its settled edges and its walk after each step
 }
 
 test "a step that fails isn't counted, and nor is its number" {
-  var sampler = Sampler.new(Graph.new(4, model.ring_edges()))
+  var sampler = Sampler.new(model.ring())
   expect run_on(edit sampler, 9, [3, 0, 3, 2]) fails BadNumber { number: 2, limit: 2 }
   expect view(sampler) == ring_view(4, 3, [0], [2])
   expect sampler.run(9, limit => fail Asked { limit }) fails Asked { limit: 2 }

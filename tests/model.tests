@@ -1,5 +1,6 @@
 // Small generated graphs, and slow answers about them that follow the spec's words.
 
+import big { Nat }
 import random
 import spanning { Edge, Forest, Graph, Progress, Sampler }
 
@@ -44,6 +45,11 @@ pub fn piece_labels(node_count: Size, edges: [Edge]) -> List<Int> {
   labels(node_count, edges.filter(edge => edge.rule != :banned))
 }
 
+// A group is the nodes that required edges join.
+pub fn group_labels(node_count: Size, edges: [Edge]) -> List<Int> {
+  labels(node_count, edges.filter(edge => edge.rule == :required))
+}
+
 pub fn has_loop(node_count: Size, edges: [Edge]) -> Bool {
   for at, edge in edges {
     before = labels(node_count, edges[..at])
@@ -75,6 +81,8 @@ pub fn is_allowed(node_count: Size, edges: [Edge], numbers: [Int]) -> Bool {
     used.count(edge => pieces[edge.a] == piece) == pieces.count(label => label == piece) - 1
   })
 }
+
+pub fn nat(n: Int) -> Nat { Nat.from_u64(u64(n)) }
 
 // A budget or a `max_nodes` of any magnitude, from 0 to the largest Int.
 pub data Limit { bits: u64, shift: u8 }
@@ -139,9 +147,11 @@ pub fn ring_edges() -> List<Edge> {
   ]
 }
 
+pub fn ring() -> Graph { Graph.new(4, ring_edges()) }
+
 // A new sampler of that ring, after these requests.
 pub fn ring_with(requests: [Int]) -> Sampler {
-  var sampler = Sampler.new(Graph.new(4, ring_edges()))
+  var sampler = Sampler.new(ring())
   for node in requests { sampler.request(node) }
 
   sampler

@@ -3,9 +3,7 @@
 import sim
 import spanning { Graph, Sampler }
 import tasks
-import ./model
-
-fn ring() -> Graph { Graph.new(4, model.ring_edges()) }
+import ./model { ring }
 
 fn panics(call: concurrent fn()) -> Bool {
   sim.allow_panics(1)

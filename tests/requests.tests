@@ -20,7 +20,7 @@ test "each piece starts with one node joined, and the settled edges join the res
   var rng = random.new(seed), sampler = Sampler.new(graph)
   first = joined_nodes(sampler)
   pieces = model.piece_labels(small.node_count(), small.edges())
-  groups = model.labels(small.node_count(), small.edges().filter(edge => edge.rule == :required))
+  groups = model.group_labels(small.node_count(), small.edges())
   expect Set.of(first.map(node => groups[node])).keys().map(group => pieces[group]).sorted()
     == graph.roots()
 

@@ -172,7 +172,7 @@ test "copies of a finished sampler share its forest at the same time without dis
 
 test "a huge budget is as good as no limit" {
   budgets: List<Int> = each([Int.max_value()], [(1 << 56) + 1], [3, Int.max_value()])
-  var sampler = Sampler.new(Graph.new(4, model.ring_edges()))
+  var sampler = Sampler.new(model.ring())
   forests = budgets.filter_map(budget => model.run_on(edit sampler, budget, [1, 0]))
   expect forests.map(forest => forest.edges) == [[0, 1, 2]]
   expect sampler.progress().steps == 7 and sampler.progress().numbers_used == 2
@@ -224,7 +224,7 @@ test "a sampler resumes after a bad number, or after its numbers run out" (seed:
 test "sampling in one go stops at the first bad number" {
   numbers = [3, 0, 3, 2]
   var asked = 0
-  expect spanning.sample(Graph.new(4, model.ring_edges()), _ => {
+  expect spanning.sample(model.ring(), _ => {
     asked += 1
     numbers[asked - 1]
   }) fails BadNumber { number: 2, limit: 2 }

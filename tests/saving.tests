@@ -2,11 +2,9 @@ import codec
 import random
 import spanning { BadNumber, BadSave, Edge, Graph, Sampler }
 import ./helpers { grid }
-import ./model { Request, Small, ring_with, run_on, view }
+import ./model { Request, Small, ring, ring_with, run_on, view }
 
 const ring_numbers: List<Int> = [3, 0, 3, 1]
-
-fn ring() -> Graph { Graph.new(4, model.ring_edges()) }
 
 fn ring_after(steps: Size) -> Sampler {
   var sampler = Sampler.new(ring())

@@ -17,7 +17,7 @@ const max_steps = 5000
 // A group is the nodes that required edges join, and is known by its lowest node.
 fn plain_wilson(node_count: Size, edges: [Edge], seed: Int, requests: [Request]) -> Trace {
   numbers = List.filled_by(edges.size, number => number)
-  groups = model.labels(node_count, edges.filter(edge => edge.rule == :required))
+  groups = model.group_labels(node_count, edges)
   exits = List.filled_by(node_count, group => numbers.filter(number => {
     edge = edges[number]
     edge.rule == :optional and (groups[edge.a] == group) != (groups[edge.b] == group)
