@@ -21,9 +21,13 @@
 - A graph with no nodes is accepted, and gives an empty forest.
 - Naming two roots in one piece is refused, but naming the same root twice is the same as naming it once.
 - A banned or required edge's weight has no effect, but still has to be at least 1.
-- Banned edges may cut the graph apart. The connected pieces are those that remain without them.
-- A step that failed isn't counted.
-- A requested node gets no walk of its own if the walk that's under way joins it first. Either way, it's still passed over in its turn.
+- A step that failed isn't counted, and nor is its number. `sample` asks for no number once its forest is finished.
+- The settled edges are the required ones in ascending order, and then the others as they were attached.
+- Looking, checking whether a node is joined and requesting take no step and no number. Their time depends only on how much they return.
+- A node that isn't in the graph is never joined, and a request for it changes nothing.
+- A requested node gets no walk of its own if the walk that's under way joins it first. Either way, it's still passed over in its turn, and turning to it or back isn't a step.
+- The same graph, numbers, requests and count of steps give the same save, byte for byte.
+- Saving and restoring take time in proportion to the graph's size, however many steps were taken. A sampler that's restored as finished builds its forest in its first call.
 - For restoring, an edge that's listed as 1-0 in place of 0-1 makes another graph.
 - A forged save whose edges break the graph's rules is refused as damaged.
 - The counts of steps and numbers stop at 2^63 - 1, which only a forged save can reach.

@@ -10,6 +10,6 @@ stet add "$package" you/spanning > /dev/null
 
 # Makes the first example under this heading the project's program.
 use_example() {
-  sed -n "/^##* $1/,/^\`\`\`\$/p" "$package/README.md" | sed '1,/^```stet$/d; $d' > src/main.stet
+  sed -n "/^## $1/,/^\`\`\`\$/p" "$package/README.md" | sed '1,/^```stet$/d; $d' > src/main.stet
   stet needs --fix
 }
