@@ -234,11 +234,15 @@ fn Sampler.advance<E>(edit self, budget: Count, below: fn(Int) -> Int fails E) {
   plain_before = @walker.plain_steps()
   var taken: Count = 0
   while taken < budget and not @is_done() {
-    // Each step is counted, adds to the history and keeps the request.
+    // Each step is counted.
     invariant taken <= budget and @steps == old @steps and @numbers_used == old @numbers_used
     invariant taken
       == ask.calls.filter_map(call => call.result).size + @walker.plain_steps() - plain_before
+
+    // Each adds one entry to the history.
     invariant (old @history).is_prefix_of(@history) and @history.size == (old @history).size + taken
+
+    // None forgets a request before its node is joined.
     invariant @keeps_request_of(old self)
 
     // No number is dropped or used twice.
